@@ -1,0 +1,26 @@
+// The columns of a line, in the kernel's order:
+//
+//     36 35 98:0 /mnt1 /mnt2 rw,noatime shared:2 master:1 - ext3 /dev/root rw,errors=continue
+
+// What a column holds. A tag is a number that a line may lack, and a flag is a tag with no value.
+pub type Kind = number | text | options | tag | flag
+
+pub table Column | kind: Kind {
+  mount_id       | :number
+  parent_id      | :number
+  major          | :number
+  minor          | :number
+  root           | :text
+  mount_point    | :text
+  options        | :options
+  shared         | :tag
+  master         | :tag
+  propagate_from | :tag
+  unbindable     | :flag
+  fs_type        | :text
+  source         | :text
+  super_options  | :options
+}
+
+// The columns that may stand between the options and the lone dash.
+pub const tag_columns: [Column] = [:shared, :master, :propagate_from, :unbindable]
