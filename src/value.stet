@@ -1,0 +1,94 @@
+// How a field's value is spelled as one word of a line.
+
+import ./column { Kind }
+import ./integer { Integer }
+import ./octal
+import ./problem { Problem }
+
+// A word can't be taken for two columns, two lines or the lone dash.
+pub spec fn is_word(word: [u8]) -> Bool {
+  word != "-" and every byte in word { not octal.is_separator(byte) }
+}
+
+pub trait Value: Owned {
+  const kind: Kind
+
+  spec word(self) -> [u8]
+
+  to_word(self) -> List<u8>
+    claim result == @word() and is_word(result)
+
+  from_word(word: [u8]) -> Self fails Problem
+    claim every value: Self {
+      if value.word() == word { succeeds and identical(result, value) }
+    }
+}
+
+every Integer is Value {
+  kind = :number
+
+  spec fn word(self) -> [u8] { signed_decimal(@widened()) }
+  fn to_word(self) -> List<u8> { "{@widened()}".into_bytes() }
+  fn from_word(word: [u8]) -> Self fails Problem { integer.read<Self>(word) }
+}
+
+pub Text is Value {
+  kind = :text
+
+  spec fn word(self) -> [u8] { word_of_bytes(@bytes) }
+  fn to_word(self) -> List<u8> { write_bytes(self) }
+  fn from_word(word: [u8]) -> Text fails Problem { read_text(word) }
+}
+
+// A list is spelled by the type of its items.
+pub trait Item: Owned {
+  const list_kind: Kind
+
+  spec list_word(items: [Self]) -> [u8]
+
+  write_list(items: [Self]) -> List<u8>
+    claim result == Self.list_word(items) and is_word(result)
+
+  read_list(word: [u8]) -> List<Self> fails Problem
+    claim every items: List<Self> {
+      if Self.list_word(items) == word { succeeds and identical(result, items) }
+    }
+}
+
+pub List<T: Item> is Value {
+  kind = T.list_kind
+
+  spec fn word(self) -> [u8] { T.list_word(self) }
+  fn to_word(self) -> List<u8> { T.write_list(self) }
+  fn from_word(word: [u8]) -> List<T> fails Problem { T.read_list(word) }
+}
+
+// A path needn't be UTF-8, so a `List<u8>` can hold any.
+pub u8 is Item {
+  list_kind = :text
+
+  spec fn list_word(items: [u8]) -> [u8] { word_of_bytes(items) }
+  fn write_list(items: [u8]) -> List<u8> { write_bytes(items) }
+  fn read_list(word: [u8]) -> List<u8> { octal.unescape(word) }
+}
+
+spec fn word_of_bytes(bytes: [u8]) -> [u8] {
+  claim is_word(result)
+  claim octal.unescaped(result) == bytes by {
+    octal.escaping_reads_back(bytes, [])
+    octal.escaping_reads_back(bytes, "-")
+  }
+
+  octal.escaped(bytes, if bytes == "-" { "-" } else { "" })
+}
+
+// A value that's just "-" is escaped, so that it can't be taken for the end of the tags.
+fn write_bytes(bytes: [u8]) -> List<u8> {
+  claim result == word_of_bytes(bytes)
+
+  octal.escape(bytes, if bytes == "-" { "-" } else { "" })
+}
+
+fn read_text(word: [u8]) -> Text fails Problem {
+  octal.unescape(word).into_text() else fail :not_utf8
+}
