@@ -3,7 +3,14 @@
 //     36 35 98:0 /mnt1 /mnt2 rw,noatime shared:2 master:1 - ext3 /dev/root rw,errors=continue
 
 // What a column holds. A tag is a number that a line may lack, and a flag is a tag with no value.
-pub type Kind = number | text | options | tag | flag
+// `types` says what a field needs in order to hold it.
+pub table Kind | types: Str {
+  number       | "an integer type"
+  text         | "Text or List<u8>"
+  options      | "Text or List<u8>"
+  tag          | "an optional integer type, such as Int?"
+  flag         | "Bool"
+}
 
 pub table Column | kind: Kind {
   mount_id       | :number

@@ -10,6 +10,7 @@ pub type Problem =
   | not_a_number
   | out_of_range(Range)
   | not_utf8
+  | breaks_rule(Text)  // This holds the message or the source of a `where`.
 
 Problem is Shown {
   fn text(self) -> Text {
@@ -21,6 +22,7 @@ Problem is Shown {
       :not_a_number => "isn't a number"
       :out_of_range(range) => "is outside its range, {range.low} to {range.high}"
       :not_utf8 => "isn't valid UTF-8"
+      :breaks_rule(rule) => "breaks the rule `{rule}`"
     }
   }
 }

@@ -1,0 +1,54 @@
+// The types that a record's fields can have, and how each is kept in a cell. A cell is none if the
+// line lacks that tag.
+
+import type_parts { Optional }
+import ./column { Kind }
+import ./problem { Problem }
+import ./value { Value, is_word }
+
+pub trait Field: Owned {
+  can_hold(kind: Kind) -> Bool uses nothing
+
+  spec cell(self) -> [u8]?
+
+  to_cell(self) -> List<u8>?
+    claim result == @cell()
+    claim if result is some(word) { is_word(word) }
+
+  from_cell(cell: [u8]?) -> Self fails Problem
+    claim every field: Self {
+      if field.cell() == cell { succeeds and identical(result, field) }
+    }
+}
+
+pub Optional<T: Value> is Field {
+  fn can_hold(kind: Kind) -> Bool { kind == :tag and T.kind == :number }
+
+  spec fn cell(self) -> [u8]? { (try self).word() }
+  fn to_cell(self) -> List<u8>? { (try self).to_word() }
+  fn from_cell(cell: [u8]?) -> T? fails Problem { T.from_word(try cell) }
+}
+
+pub Bool is Field {
+  fn can_hold(kind: Kind) -> Bool { kind == :flag }
+
+  spec fn cell(self) -> [u8]? {
+    if self { some([]) } else { none }
+  }
+
+  fn to_cell(self) -> List<u8>? {
+    if self { some([]) } else { none }
+  }
+
+  fn from_cell(cell: [u8]?) -> Bool { cell is not none }
+}
+
+every other Value is Field {
+  fn can_hold(kind: Kind) -> Bool {
+    kind == Self.kind or (kind == :options and Self.kind == :text)
+  }
+
+  spec fn cell(self) -> [u8]? { @word() }
+  fn to_cell(self) -> List<u8>? { @to_word() }
+  fn from_cell(cell: [u8]?) -> Self fails Problem { Self.from_word(cell else fail :missing) }
+}
