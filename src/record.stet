@@ -4,6 +4,7 @@ import type_parts { Refused, Unmet }
 import ./column { Column }
 import ./field { Field }
 import ./line { Fault, Line }
+import ./rules
 
 pub data Binding { field: Text, column: Column }
 
@@ -59,7 +60,7 @@ pub every record of Field is Record {
       limited = Self.bindings.first_where(
         binding => rule.range is some(range) and range.part == binding.field
       )
-      fail Fault { column: limited?.column, problem: :breaks_rule(rule.message else rule.source) }
+      fail Fault { column: limited?.column, problem: rules.problem(rule, range: none) }
     }
   }
 }

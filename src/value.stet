@@ -1,17 +1,20 @@
 // How a field's value is spelled as one word of a line.
 
+import type_parts { Unmet }
 import ./column { Kind }
 import ./integer { Integer }
 import ./octal
-import ./problem { Problem }
+import ./problem { Problem, Range }
+import ./rules
 
 // A word can't be taken for two columns, two lines or the lone dash.
 pub spec fn is_word(word: [u8]) -> Bool {
   word != "-" and every byte in word { not octal.is_separator(byte) }
 }
 
-pub trait Value: Owned {
+pub trait Value: Owned reads, builds {
   const kind: Kind
+  const range: Range? = none  // A number has one. It's only used to word a refusal.
 
   spec word(self) -> [u8]
 
@@ -26,10 +29,48 @@ pub trait Value: Owned {
 
 every Integer is Value {
   kind = :number
+  range = Self.limits
 
   spec fn word(self) -> [u8] { signed_decimal(@widened()) }
   fn to_word(self) -> List<u8> { "{@widened()}".into_bytes() }
   fn from_word(word: [u8]) -> Self fails Problem { integer.read<Self>(word) }
+}
+
+// A type with a `where`, or a distinct one, is spelled as the type beneath it, which is its only
+// part.
+every wrapper of Value is Value {
+  kind = beneath().0
+  range = beneath().1.map(outer => rules.narrow(outer, Self.facts.rules))
+
+  fn beneath() -> (Kind, Range?) {
+    for _<F> in Self { return (F.kind, F.range) }
+    never
+  }
+
+  spec fn word(self) -> [u8] {
+    for part in Self { return self[part].word() }
+    never
+  }
+
+  fn to_word(self) -> List<u8> {
+    for part in Self { return self[part].to_word() }
+    never
+  }
+
+  fn from_word(word: [u8]) -> Self fails Problem {
+    Self { for _<F> => F.from_word(word) } catch failure {
+      problem = match failure {
+        Unmet(unmet) => rules.problem(Self.facts.rules[unmet.rule], Self.range)
+        Problem(inner) => if inner is :out_of_range(_) and Self.range is some(range) {
+          Problem.out_of_range(range)
+        } else {
+          inner
+        }
+      }
+
+      fail problem
+    }
+  }
 }
 
 pub Text is Value {
