@@ -40,3 +40,7 @@ pub fn read_line<R: Record>(line: [u8], line_number: Int = 1) -> R fails ReadErr
     fail ReadError { line_number, line: bare, field, problem: fault.problem }
   }
 }
+
+// Returns the line without a newline. A number that the record has no field for is written as 0, a
+// tag is left out, and any other column is written as "none".
+pub fn write_line<R: Record>(mount: R) -> List<u8> { record.write(mount) }

@@ -1,6 +1,7 @@
 // Walks a caller's record, and pairs each of its fields with a column.
 
 import type_parts { Refused, Unmet }
+import ./cells { Cells }
 import ./column { Column }
 import ./field { Field }
 import ./line { Fault, Line }
@@ -15,6 +16,7 @@ pub trait Record: Owned reads, builds {
   internal const bindings: List<Binding>
 
   internal from_line(line: Line) -> Self fails Fault
+  internal to_cells(self) -> Cells
 }
 
 pub every record of Field is Record {
@@ -63,6 +65,15 @@ pub every record of Field is Record {
       fail Fault { column: limited?.column, problem: rules.problem(rule, range: none) }
     }
   }
+
+  fn to_cells(self) -> Cells {
+    var written: Cells = [none; Column.all.size]
+    for part in Self {
+      written[Int(Self.bindings[part.index].column)] = self[part].to_cell()
+    }
+
+    written
+  }
 }
 
 fn read_field<F: Field>(line: Line, column: Column) -> F fails Fault {
@@ -70,6 +81,8 @@ fn read_field<F: Field>(line: Line, column: Column) -> F fails Fault {
 }
 
 pub fn read<R: Record>(line: [u8]) -> R fails Fault { R.from_line(Line.split(line)) }
+
+pub fn write<R: Record>(record: R) -> List<u8> { cells.join(record.to_cells()) }
 
 // Returns the column's own name if no field holds it.
 pub fn field_name<R: Record>(column: Column) -> Text {

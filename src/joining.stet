@@ -1,0 +1,22 @@
+// Splitting undoes joining, if no piece has the separator in it.
+pub proof fn splits_back(pieces: [[u8]], separator: u8) {
+  require pieces.size > 0, every piece in pieces { not piece.has(separator) }
+  claim pieces.join([separator]).parts(separator) == pieces
+
+  last = pieces[pieces.size - 1]
+  earlier = pieces[..pieces.size - 1]
+  parts_one(last, separator)
+  if earlier.size > 0 {
+    splits_back(earlier, separator)
+    parts_join(earlier.join([separator]), separator, last)
+  }
+}
+
+pub proof fn adds_only_separators(pieces: [[u8]], separator: u8, byte: u8) {
+  require byte != separator, every piece in pieces { not piece.has(byte) }
+  claim not pieces.join([separator]).has(byte)
+
+  if pieces.size > 1 {
+    adds_only_separators(pieces[..pieces.size - 1], separator, byte)
+  }
+}
