@@ -3,6 +3,8 @@
 
 pub module
 
+must be proved
+
 import ./src/column
 import ./src/problem
 import ./src/record
@@ -34,6 +36,10 @@ ReadError is Shown {
 
 // Reads one line, with or without its newline. `line_number` is only for the error.
 pub fn read_line<R: Record>(line: [u8], line_number: Int = 1) -> R fails ReadError {
+  claim every mount: R {
+    if record.spells(line, mount) { succeeds and identical(result, mount) }
+  }
+
   bare = line.strip_suffix("\n") else line
   record.read<R>(bare) catch fault {
     field = fault.column.map(column => record.field_name<R>(column))
@@ -43,4 +49,9 @@ pub fn read_line<R: Record>(line: [u8], line_number: Int = 1) -> R fails ReadErr
 
 // Returns the line without a newline. A number that the record has no field for is written as 0, a
 // tag is left out, and any other column is written as "none".
-pub fn write_line<R: Record>(mount: R) -> List<u8> { record.write(mount) }
+pub fn write_line<R: Record>(mount: R) -> List<u8> {
+  claim record.spells(result, mount)
+  claim identical(read_line<R>(result), mount)
+
+  record.write(mount)
+}

@@ -15,8 +15,9 @@ pub spec fn are_words(cells: Cells) -> Bool {
   }) and (if cells[Int(Column.major)] is some(major) { not major.has(':') })
 }
 
-pub spec fn holds(line: [u8], cells: Cells) -> Bool {
-  is_well_formed(line) and every column: Column {
+// The line has each cell that's given, and no tag that isn't.
+pub spec fn holds(line: [u8], cells: [[u8]?]) -> Bool {
+  is_well_formed(line) and cells.size == Column.all.size and every column: Column {
     if cells[Int(column)] is not none or tag_columns.has(column) {
       cell_of(line, column) == cells[Int(column)]
     }

@@ -15,8 +15,15 @@ pub trait Record: Owned reads, builds {
   // One for each field, in the order that they're declared.
   internal const bindings: List<Binding>
 
-  internal from_line(line: Line) -> Self fails Fault
+  internal spec cells(self) -> [[u8]?]
+
   internal to_cells(self) -> Cells
+    claim result == @cells() and cells.are_words(result)
+
+  internal from_line(line: [u8]) -> Self fails Fault
+    claim every record: Self {
+      if cells.holds(line, record.cells()) { succeeds and identical(result, record) }
+    }
 }
 
 pub every record of Field is Record {
@@ -54,9 +61,10 @@ pub every record of Field is Record {
     bound
   }
 
-  fn from_line(line: Line) -> Self fails Fault {
+  fn from_line(line: [u8]) -> Self fails Fault {
+    split = Line.split(line)
     Self {
-      for part<F> => read_field<F>(line, Self.bindings[part.index].column)
+      for part<F> => read_field<F>(split, Self.bindings[part.index].column)
     } catch Unmet(unmet) {
       rule = Self.facts.rules[unmet.rule]
       limited = Self.bindings.first_where(
@@ -64,6 +72,15 @@ pub every record of Field is Record {
       )
       fail Fault { column: limited?.column, problem: rules.problem(rule, range: none) }
     }
+  }
+
+  spec fn cells(self) -> [[u8]?] {
+    var all: List<[u8]?> = Column.all.map(_ => none)
+    for part in Self {
+      all = all.with_item_at(Int(Self.bindings[part.index].column), self[part].cell())
+    }
+
+    all
   }
 
   fn to_cells(self) -> Cells {
@@ -80,9 +97,21 @@ fn read_field<F: Field>(line: Line, column: Column) -> F fails Fault {
   F.from_cell(line.cell(column)) catch problem { fail Fault { column, problem } }
 }
 
-pub fn read<R: Record>(line: [u8]) -> R fails Fault { R.from_line(Line.split(line)) }
+pub spec fn spells<R: Record>(line: [u8], record: R) -> Bool { cells.holds(line, record.cells()) }
 
-pub fn write<R: Record>(record: R) -> List<u8> { cells.join(record.to_cells()) }
+pub fn read<R: Record>(line: [u8]) -> R fails Fault {
+  claim every record: R {
+    if spells(line, record) { succeeds and identical(result, record) }
+  }
+
+  R.from_line(line)
+}
+
+pub fn write<R: Record>(record: R) -> List<u8> {
+  claim spells(result, record)
+
+  cells.join(record.to_cells())
+}
 
 // Returns the column's own name if no field holds it.
 pub fn field_name<R: Record>(column: Column) -> Text {
