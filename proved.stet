@@ -2,6 +2,10 @@
 // these have every column and every type of field between them.
 
 import ./mountinfo { Record, read_line, write_line }
+import ./src/column { Column }
+import ./src/line { cell_of, dash_of, tags_of }
+import ./src/octal
+import ./src/record
 
 pub type Id = Int where 1 <= it <= 999_999
 pub type Major = u16 where it <= 4095
@@ -30,4 +34,101 @@ Partial is Record { target as :mount_point, id as :mount_id }
 pub proof fn records_read_back(whole: Whole, partial: Partial) {
   claim read_line<Whole>(write_line(whole)) == whole
   claim read_line<Partial>(write_line(partial)) == partial
+}
+
+// Whatever a path holds, it stays in its own column of its own line.
+pub proof fn paths_are_escaped(whole: Whole) {
+  claim if write_line(whole) returns line {
+    not line.has('\n')
+      and line.parts(' ')[4] == octal.escaped(whole.mount_point, "")
+      and (whole.root == "-" or line.parts(' ')[3] == octal.escaped(whole.root, ""))
+  }
+
+  if write_line(whole) returns line { paths_are_spelled(line, whole) }
+}
+
+proof fn paths_are_spelled(line: [u8], whole: Whole) {
+  require record.spells(line, whole)
+
+  claim cell_of(line, :mount_point) == octal.escaped(whole.mount_point, "")
+  claim whole.root == "-" or cell_of(line, :root) == octal.escaped(whole.root, "")
+}
+
+spec fn bare(line: [u8]) -> [u8] { line.strip_suffix("\n") else line }
+
+spec fn number_in(line: [u8], column: Column) -> Int? {
+  parsed_int(try cell_of(bare(line), column))
+}
+
+// A field can't hold a number outside its range, so this says that a line which has one is refused.
+pub proof fn numbers_are_exact(line: [u8]) {
+  claim if read_line<Whole>(line) returns whole {
+    number_in(line, :mount_id) == whole.mount_id
+      and number_in(line, :parent_id) == whole.parent_id
+      and number_in(line, :major) == whole.major
+      and number_in(line, :minor) == whole.minor
+      and number_in(line, :shared) == whole.shared
+      and number_in(line, :master) == whole.master
+      and number_in(line, :propagate_from) == whole.propagate_from
+  }
+}
+
+pub data Tags { shared: Int?, master: Int?, propagate_from: Int?, unbindable: Bool }
+
+spec fn has_tag(words: [[u8]], name: [u8], number: Int?) -> Bool {
+  found = words.filter(word => word.cut(':').0 == name)
+  if number is none {
+    found.size == 0
+  } else {
+    found.size == 1 and parsed_int(found[0].cut(':').1 else []) == number
+  }
+}
+
+spec fn are_among(tags: Tags, words: [[u8]]) -> Bool {
+  has_tag(words, "shared", tags.shared)
+    and has_tag(words, "master", tags.master)
+    and has_tag(words, "propagate_from", tags.propagate_from)
+    and tags.unbindable == words.any(word => word.cut(':').0 == "unbindable")
+}
+
+// The tags that are read are just those between the six fixed words and the first lone dash.
+pub proof fn tags_stand_before_the_dash(line: [u8], front: [u8]) {
+  require line.starts_with(front + " - "), not front.parts(' ').has("-")
+
+  claim if read_line<Tags>(line) returns tags { are_among(tags, front.parts(' ')[6..]) }
+
+  tags_are_read(line)
+  tags_are_in_front(bare(line), front)
+}
+
+// Two lines that differ only past a lone dash have the same tags.
+pub proof fn the_rest_makes_no_tag(line: [u8], other: [u8], front: [u8]) {
+  require line.starts_with(front + " - "), other.starts_with(front + " - ")
+
+  claim if read_line<Tags>(line) returns tags and read_line<Tags>(other) returns others {
+    tags == others
+  }
+
+  tags_are_read(line)
+  tags_are_read(other)
+  tags_are_in_front(bare(line), front)
+  tags_are_in_front(bare(other), front)
+}
+
+proof fn tags_are_read(line: [u8]) {
+  claim if read_line<Tags>(line) returns tags {
+    dash_of(bare(line)) >= 6 and are_among(tags, tags_of(bare(line)))
+  }
+}
+
+proof fn tags_are_in_front(line: [u8], front: [u8]) {
+  require line.starts_with(front + " - ")
+
+  claim dash_of(line) == dash_of(front) and tags_of(line) == tags_of(front)
+
+  rest = line[front.size + 3..]
+  prove line == front + [' '] + ("-" + [' '] + rest)
+  parts_join(front, ' ', "-" + [' '] + rest)
+  parts_join("-", ' ', rest)
+  prove line.parts(' ') == front.parts(' ') + ["-"] + rest.parts(' ')
 }
