@@ -6,6 +6,7 @@ pub module
 must be proved
 
 import ./src/column
+import ./src/pieces
 import ./src/problem
 import ./src/record
 
@@ -54,4 +55,39 @@ pub fn write_line<R: Record>(mount: R) -> List<u8> {
   claim identical(read_line<R>(result), mount)
 
   record.write(mount)
+}
+
+spec fn spells_table<R: Record>(text: [u8], mounts: [R]) -> Bool {
+  lines = pieces.pieces_of(text, '\n')
+  lines.size == mounts.size and every at in 0..mounts.size { record.spells(lines[at], mounts[at]) }
+}
+
+// Reads every line, and fails at the first that won't read.
+pub fn read_table<R: Record>(text: [u8]) -> List<R> fails ReadError {
+  claim every mounts: [R] {
+    if spells_table(text, mounts) { succeeds and identical(result, mounts) }
+  }
+
+  lines = pieces.split(text, '\n')
+  var found = List<R>()
+  for at, line in lines {
+    invariant found.size == at
+    invariant every mounts: [R] {
+      if spells_table(text, mounts) { identical(found, mounts[..at]) }
+    }
+
+    found.push(read_line<R>(line, line_number: at + 1))
+  }
+
+  found
+}
+
+// Ends each line with a newline.
+pub fn write_table<R: Record>(mounts: [R]) -> List<u8> {
+  claim spells_table(result, mounts)
+
+  var lines = mounts.map(mount => write_line(mount))
+  lines.push([])
+  proof pieces.splits_back(lines, '\n')
+  lines.join("\n")
 }

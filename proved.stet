@@ -1,7 +1,7 @@
 // This file is only here for its proofs. Generic code is proved for the records that it's given, so
 // these have every column and every type of field between them.
 
-import ./mountinfo { Record, read_line, write_line }
+import ./mountinfo { Record, read_line, read_table, write_line, write_table }
 import ./src/column { Column }
 import ./src/line { cell_of, dash_of, tags_of }
 import ./src/octal
@@ -34,6 +34,13 @@ Partial is Record { target as :mount_point, id as :mount_id }
 pub proof fn records_read_back(whole: Whole, partial: Partial) {
   claim read_line<Whole>(write_line(whole)) == whole
   claim read_line<Partial>(write_line(partial)) == partial
+}
+
+// This makes the calls, since a loop's invariants and guards are only checked in code that's built.
+pub fn table_read_back(mounts: [Whole]) -> List<Whole> {
+  claim succeeds and result == mounts
+
+  read_table<Whole>(write_table(mounts))
 }
 
 // Whatever a path holds, it stays in its own column of its own line.

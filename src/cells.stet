@@ -1,7 +1,7 @@
 // Puts a line together from its cells.
 
 import ./column { Column, tag_columns }
-import ./joining
+import ./pieces
 import ./line { cell_of, dash_of, is_well_formed, tags_of, tags_named }
 import ./value { is_word }
 
@@ -44,8 +44,8 @@ pub fn join(cells: Cells) -> List<u8> {
   ])
   proof if are_words(cells) {
     prove every word in words { not word.has(' ') and not word.has('\n') }
-    joining.splits_back(words, ' ')
-    joining.adds_only_separators(words, ' ', '\n')
+    pieces.splits_back(words, ' ')
+    pieces.adds_only_separators(words, ' ', '\n')
     prove dash_of(words.join(" ")) == words.size - 4
     prove tags_of(words.join(" ")) == tag_words(cells)
   }

@@ -64,6 +64,7 @@ pub fn Line.split(line: [u8]) -> Line fails Fault {
     every column: Column { result.cell(column) == cell_of(line, column) }
   }
 
+  if line.is_empty() { fail missing(:mount_id) }
   if line.has('\n') { fail Fault { column: none, problem: :line_break } }
 
   // Empty words are kept, since a mount whose source is "" has two spaces in a row.

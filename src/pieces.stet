@@ -1,3 +1,18 @@
+// Splits bytes into pieces at a separator, which the last piece may or may not end with.
+
+pub spec fn pieces_of(bytes: [u8], separator: u8) -> [[u8]] {
+  parts = bytes.parts(separator)
+  if parts[parts.size - 1].size == 0 { parts[..parts.size - 1] } else { parts }
+}
+
+pub fn split(bytes: [u8], separator: u8) -> List<[u8]> {
+  claim result == pieces_of(bytes, separator)
+
+  var parts = bytes.split(separator).list()
+  if parts[parts.size - 1].is_empty() { _ = parts.pop() }
+  parts
+}
+
 // Splitting undoes joining, if no piece has the separator in it.
 pub proof fn splits_back(pieces: [[u8]], separator: u8) {
   require pieces.size > 0, every piece in pieces { not piece.has(separator) }
