@@ -18,7 +18,7 @@ pub data Whole {
   minor: u8,
   root: List<u8>,
   mount_point: Absolute,
-  options: Text,
+  options: List<Text>,
   shared: Id?,
   master: Int?,
   propagate_from: u32?,

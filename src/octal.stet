@@ -14,6 +14,7 @@ pub spec fn escaped_byte(byte: u8, reserved: [u8]) -> [u8] {
 
 pub spec fn escaped(bytes: [u8], reserved: [u8]) -> [u8] {
   claim every byte in result { not is_separator(byte) }
+  claim every byte in result { not reserved.has(byte) or byte == '\\' or '0' <= byte <= '7' }
 
   last = bytes.last() else return []
   escaped(bytes[..bytes.size - 1], reserved) + escaped_byte(last, reserved)

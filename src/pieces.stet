@@ -13,6 +13,36 @@ pub fn split(bytes: [u8], separator: u8) -> List<[u8]> {
   parts
 }
 
+// An empty last piece gets a separator after it, or it would be lost.
+pub spec fn joined(pieces: [[u8]], separator: u8) -> [u8] {
+  (if pieces.size > 0 and pieces[pieces.size - 1].size == 0 { pieces + [[]] } else { pieces }).join(
+    [separator]
+  )
+}
+
+pub fn join(take pieces: List<List<u8>>, separator: u8) -> List<u8> {
+  claim result == joined(old pieces, separator)
+
+  if pieces.last() is some(last) and last.is_empty() { pieces.push([]) }
+  pieces.join([separator])
+}
+
+pub proof fn reads_back(pieces: [[u8]], separator: u8) {
+  require every piece in pieces { not piece.has(separator) }
+  claim pieces_of(joined(pieces, separator), separator) == pieces
+
+  splits_back(pieces + [[]], separator)
+  if pieces.size > 0 { splits_back(pieces, separator) }
+}
+
+pub proof fn has_no_other_byte(pieces: [[u8]], separator: u8, byte: u8) {
+  require byte != separator, every piece in pieces { not piece.has(byte) }
+  claim not joined(pieces, separator).has(byte)
+
+  adds_only_separators(pieces + [[]], separator, byte)
+  adds_only_separators(pieces, separator, byte)
+}
+
 // Splitting undoes joining, if no piece has the separator in it.
 pub proof fn splits_back(pieces: [[u8]], separator: u8) {
   require pieces.size > 0, every piece in pieces { not piece.has(separator) }

@@ -4,6 +4,8 @@ import type_parts { Unmet }
 import ./column { Kind }
 import ./integer { Integer }
 import ./octal
+import ./options
+import ./pieces
 import ./problem { Problem, Range }
 import ./rules
 
@@ -76,8 +78,8 @@ every wrapper of Value is Value {
 pub Text is Value {
   kind = :text
 
-  spec fn word(self) -> [u8] { word_of_bytes(@bytes) }
-  fn to_word(self) -> List<u8> { write_bytes(self) }
+  spec fn word(self) -> [u8] { word_of_bytes(@bytes, "") }
+  fn to_word(self) -> List<u8> { write_bytes(self, "") }
   fn from_word(word: [u8]) -> Text fails Problem { read_text(word) }
 }
 
@@ -108,26 +110,84 @@ pub List<T: Item> is Value {
 pub u8 is Item {
   list_kind = :text
 
-  spec fn list_word(items: [u8]) -> [u8] { word_of_bytes(items) }
-  fn write_list(items: [u8]) -> List<u8> { write_bytes(items) }
+  spec fn list_word(items: [u8]) -> [u8] { word_of_bytes(items, "") }
+  fn write_list(items: [u8]) -> List<u8> { write_bytes(items, "") }
   fn read_list(word: [u8]) -> List<u8> { octal.unescape(word) }
 }
 
-spec fn word_of_bytes(bytes: [u8]) -> [u8] {
+// A `List<Text>` holds a column's options one by one.
+pub Text is Item {
+  list_kind = :options
+
+  spec fn list_word(items: [Text]) -> [u8] { pieces.joined(option_words(items), ',') }
+
+  fn write_list(items: [Text]) -> List<u8> {
+    proof options_are_a_word(items)
+    pieces.join(items.map(item => write_bytes(item, reserved_in_option)), ',')
+  }
+
+  fn read_list(word: [u8]) -> List<Text> fails Problem { read_options(word) }
+}
+
+const reserved_in_option = `,"`
+
+spec fn option_words(items: [Text]) -> [[u8]] {
+  items.map(item => word_of_bytes(item, reserved_in_option))
+}
+
+proof fn options_are_a_word(items: [Text]) {
+  spec word = pieces.joined(option_words(items), ',')
+
+  claim is_word(word) and not word.has('"') and pieces.pieces_of(word, ',') == option_words(items)
+
+  pieces.reads_back(option_words(items), ',')
+  pieces.has_no_other_byte(option_words(items), ',', ' ')
+  pieces.has_no_other_byte(option_words(items), ',', '\t')
+  pieces.has_no_other_byte(option_words(items), ',', '\n')
+  pieces.has_no_other_byte(option_words(items), ',', '"')
+}
+
+fn read_options(word: [u8]) -> List<Text> fails Problem {
+  claim every items: List<Text> {
+    if pieces.joined(option_words(items), ',') == word { succeeds and result == items }
+  }
+
+  words = options.split(word)
+  prove every items: List<Text> {
+    if pieces.joined(option_words(items), ',') == word { words == option_words(items) }
+  } by {
+    options_are_a_word(items)
+  }
+
+  var found = List<Text>()
+  for at, option in words {
+    invariant found.size == at
+    invariant every items: List<Text> {
+      if words == option_words(items) { found == items[..at] }
+    }
+
+    found.push(read_text(option))
+  }
+
+  found
+}
+
+spec fn word_of_bytes(bytes: [u8], reserved: [u8]) -> [u8] {
   claim is_word(result)
+  claim every byte in result { not reserved.has(byte) or byte == '\\' or '0' <= byte <= '7' }
   claim octal.unescaped(result) == bytes by {
-    octal.escaping_reads_back(bytes, [])
+    octal.escaping_reads_back(bytes, reserved)
     octal.escaping_reads_back(bytes, "-")
   }
 
-  octal.escaped(bytes, if bytes == "-" { "-" } else { "" })
+  octal.escaped(bytes, if bytes == "-" { "-" } else { reserved })
 }
 
 // A value that's just "-" is escaped, so that it can't be taken for the end of the tags.
-fn write_bytes(bytes: [u8]) -> List<u8> {
-  claim result == word_of_bytes(bytes)
+fn write_bytes(bytes: [u8], reserved: [u8]) -> List<u8> {
+  claim result == word_of_bytes(bytes, reserved)
 
-  octal.escape(bytes, if bytes == "-" { "-" } else { "" })
+  octal.escape(bytes, if bytes == "-" { "-" } else { reserved })
 }
 
 fn read_text(word: [u8]) -> Text fails Problem {
