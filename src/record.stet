@@ -29,26 +29,12 @@ pub trait Record: Owned reads, builds {
 pub every record of Field is Record {
   bindings = bind()
 
+  // This runs as the caller's program is built, so a record that can't work stops the build.
   fn bind() -> List<Binding> fails Refused {
     var bound = List<Binding>()
     for part<F> in Self {
-      column = part.note else Column.from_name(part.name) else {
-        names = Column.all.map(each => each.name).join(", ")
-        fail Refused {
-          message: "`{part.name}` isn't a column. The columns are {names}.",
-          at: part.place,
-        }
-      }
-
-      if not F.can_hold(column.kind) {
-        fail Refused {
-          message: "The column `{column.name}` needs {column.kind.types}.",
-          at: part.place,
-        }
-      }
-
-      if bound.any(other => other.column == column) {
-        fail Refused { message: "Two fields hold the column `{column.name}`.", at: part.place }
+      column = column_for<F>(part.name, part.note, bound) catch refused {
+        fail Refused { ..refused, at: part.place }
       }
 
       bound.push(Binding { field: part.name, column })
@@ -91,6 +77,24 @@ pub every record of Field is Record {
 
     written
   }
+}
+
+// `bound` has the fields that come before this one.
+fn column_for<F: Field>(name: Str, note: Column?, bound: [Binding]) -> Column fails Refused {
+  column = note else Column.from_name(name) else {
+    names = Column.all.map(known => known.name).join(", ")
+    fail Refused { message: "`{name}` isn't a column. The columns are {names}." }
+  }
+
+  if not F.can_hold(column.kind) {
+    fail Refused { message: "The column `{column.name}` needs {column.kind.types}." }
+  }
+
+  if bound.any(other => other.column == column) {
+    fail Refused { message: "Two fields hold the column `{column.name}`." }
+  }
+
+  column
 }
 
 fn read_field<F: Field>(line: Line, column: Column) -> F fails Fault {

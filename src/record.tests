@@ -1,0 +1,25 @@
+fn refusal<F: Field>(name: Str, note: Column? = none, bound: [Binding] = []) -> Text {
+  _ = column_for<F>(name, note, bound) catch refused { return refused.message }
+  "none"
+}
+
+expect column_for<Text>("source", none, []) == :source
+expect column_for<Text>("source", :root, []) == :root
+
+expect refusal<Text>("target").starts_with("`target` isn't a column. The columns are mount_id, ")
+
+test "a field's type has to suit its column" {
+  expect refusal<Text>("major") == "The column `major` needs an integer type."
+  expect refusal<Int?>("major") == "The column `major` needs an integer type."
+  expect refusal<Int>("shared")
+    == "The column `shared` needs an optional integer type, such as Int?."
+  expect refusal<Text?>("shared") == refusal<Int>("shared")
+  expect refusal<List<Text>>("root") == "The column `root` needs Text or List<u8>."
+  expect refusal<Bool>("options") == "The column `options` needs List<Text>, Text or List<u8>."
+  expect refusal<Int?>("unbindable") == "The column `unbindable` needs Bool."
+}
+
+test "a column has at most one field" {
+  expect refusal<Text>("path", :root, [Binding { field: "root", column: :root }])
+    == "Two fields hold the column `root`."
+}
