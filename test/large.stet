@@ -1,0 +1,31 @@
+// Writes and reads as many mounts as Linux allows by default, and then one with huge columns.
+
+import mountinfo
+
+data Mount { mount_id: Int, mount_point: Text, shared: Int?, super_options: List<Text> }
+
+const default_mount_max = 100_000
+
+fn reads_back(mounts: [Mount]) -> Bool {
+  mountinfo.read_table<Mount>(mountinfo.write_table(mounts)) == mounts
+}
+
+fn main() -> u8 {
+  many = List.filled_by(default_mount_max, id => Mount {
+    mount_id: id,
+    mount_point: "/var/lib/containers/my pod\t{id}/merged",
+    shared: if id % 2 == 0 { id } else { none },
+    super_options: ["rw", "lowerdir=/layers/{id},old"],
+  })
+
+  huge = Mount {
+    mount_id: 1,
+    mount_point: "/ \\\n".repeat(1_000_000),
+    shared: none,
+    super_options: List.filled(1_000_000, "a=\"b,c\""),
+  }
+
+  if reads_back(many) and reads_back([huge]) { return 0 }
+  Log.line("a table didn't read back")
+  1
+}
