@@ -4,6 +4,7 @@
 pub module
 
 must be proved
+must only panic explicitly
 
 import ./src/column
 import ./src/pieces
