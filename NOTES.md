@@ -12,3 +12,19 @@
 3. The tags end at the lone dash. Nothing past it is ever taken as a tag.
 4. A number that's outside my field's range is refused, and never wrapped or truncated.
 5. When a line won't read, I'm told which line and which field, and my program doesn't crash.
+
+## Other rules
+- Every line needs all of its columns, but only the values that the record has fields for are checked.
+- An error names the column if the record has no field for it. It names no field for a newline inside
+  a line, or for a record's `where` that isn't a range on one field.
+- A blank line in a table is refused. Only a newline ends a line, so a carriage return is data.
+- Single spaces separate the columns, so a column can be empty, as the kernel's source can.
+- The super options take the rest of the line, spaces and all.
+- Unknown tags are ignored. A known tag that's given twice is refused.
+- A number may have a sign or leading zeros. A negative one is accepted if the field's type allows it.
+- Any escape from `\000` to `\377` is read. A backslash that begins no escape stands for itself.
+- A value that's just `-` is written as `\055`, so a written line has only one lone dash.
+- In a list of options, commas and double quotes are written as escapes. A comma at the end of the
+  column begins no option.
+- A quoted SELinux `context`, `fscontext`, `defcontext` or `rootcontext` is one option, commas and all.
+- A record can't `skip` a field, or have two fields for one column.
