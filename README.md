@@ -34,7 +34,7 @@ the `field` and the `problem`. The package opens no files. demo/main.stet is a p
 real table and lists shared and stale mounts.
 
 ## Fields
-Name each field after its column, in any order. A wrong name or type stops your build at that field.
+Name each field after its column, in any order. A wrong name or type stops your build.
 
 | Column | Type | Written as, if you have no field for it |
 |-|-|-|
@@ -72,4 +72,4 @@ pub proof fn reads_back(mount: Mount) {
 ```
 
 A `where` is checked at run time, on every read. These are only tested: what an error says, which
-records stop a build, and how options are split in a line that this package didn't write.
+records stop a build, that the kernel's own lines are accepted, and how their options are split.

@@ -7,6 +7,8 @@ import ./problem { Problem }
 import ./value { Value, is_word }
 
 pub trait Field: Owned {
+  else "A field can be an integer, an optional integer, Text, List<u8>, List<Text> or Bool."
+
   can_hold(kind: Kind) -> Bool uses nothing
 
   spec cell(self) -> [u8]?

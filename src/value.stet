@@ -15,6 +15,8 @@ pub spec fn is_word(word: [u8]) -> Bool {
 }
 
 pub trait Value: Owned reads, builds {
+  else "A field can be an integer, an optional integer, Text, List<u8>, List<Text> or Bool."
+
   const kind: Kind
   const range: Range? = none  // A number has one. It's only used to word a refusal.
 
