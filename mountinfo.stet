@@ -73,6 +73,8 @@ pub fn read_table<R: Record>(text: [u8]) -> List<R> fails ReadError {
   var found = List<R>()
   for at, line in lines {
     invariant found.size == at
+
+    // If the text was written from a table, what's been read so far is the start of that table.
     invariant every mounts: [R] {
       if spells_table(text, mounts) { identical(found, mounts[..at]) }
     }

@@ -135,7 +135,5 @@ proof fn tags_are_in_front(line: [u8], front: [u8]) {
 
   rest = line[front.size + 3..]
   prove line == front + [' '] + ("-" + [' '] + rest)
-  parts_join(front, ' ', "-" + [' '] + rest)
-  parts_join("-", ' ', rest)
   prove line.parts(' ') == front.parts(' ') + ["-"] + rest.parts(' ')
 }

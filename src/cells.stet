@@ -76,6 +76,5 @@ fn tag_word(column: Column, value: [u8]) -> List<u8> {
   claim result.cut(':').0 == column.name.bytes and (result.cut(':').1 else []) == value
   claim if is_word(value) { is_word(result) }
 
-  proof cut_join(column.name, ':', value)
   if value.is_empty() { column.name.bytes } else { concat([column.name, ":", value]) }
 }

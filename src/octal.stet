@@ -36,9 +36,7 @@ pub fn escape(bytes: [u8], reserved: [u8]) -> List<u8> {
   claim result == escaped(bytes, reserved)
 
   var word = List<u8>()
-  for at, byte in bytes {
-    invariant word == escaped(bytes[..at], reserved)
-
+  for byte in bytes {
     if byte is ' ' | '\t' | '\n' | '\\' or reserved.has(byte) {
       word.extend(['\\', '0' + byte / 64, '0' + byte / 8 % 8, '0' + byte % 8])
     } else {
@@ -56,6 +54,7 @@ pub fn unescape(word: [u8]) -> List<u8> {
 
   var bytes = List<u8>(), at = 0
   while at < word.size {
+    // What's been read and what's left make up the whole.
     invariant 0 <= at <= word.size and bytes + unescaped(word[at..]) == unescaped(word)
 
     if leading_escape(word[at..]) is some(byte) {

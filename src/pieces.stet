@@ -30,17 +30,11 @@ pub fn join(take pieces: List<List<u8>>, separator: u8) -> List<u8> {
 pub proof fn reads_back(pieces: [[u8]], separator: u8) {
   require every piece in pieces { not piece.has(separator) }
   claim pieces_of(joined(pieces, separator), separator) == pieces
-
-  splits_back(pieces + [[]], separator)
-  if pieces.size > 0 { splits_back(pieces, separator) }
 }
 
 pub proof fn has_no_other_byte(pieces: [[u8]], separator: u8, byte: u8) {
   require byte != separator, every piece in pieces { not piece.has(byte) }
   claim not joined(pieces, separator).has(byte)
-
-  adds_only_separators(pieces + [[]], separator, byte)
-  adds_only_separators(pieces, separator, byte)
 }
 
 // Splitting undoes joining, if no piece has the separator in it.
@@ -48,13 +42,8 @@ pub proof fn splits_back(pieces: [[u8]], separator: u8) {
   require pieces.size > 0, every piece in pieces { not piece.has(separator) }
   claim pieces.join([separator]).parts(separator) == pieces
 
-  last = pieces[pieces.size - 1]
   earlier = pieces[..pieces.size - 1]
-  parts_one(last, separator)
-  if earlier.size > 0 {
-    splits_back(earlier, separator)
-    parts_join(earlier.join([separator]), separator, last)
-  }
+  if earlier.size > 0 { splits_back(earlier, separator) }
 }
 
 pub proof fn adds_only_separators(pieces: [[u8]], separator: u8, byte: u8) {

@@ -163,7 +163,6 @@ fn read_options(word: [u8]) -> List<Text> fails Problem {
 
   var found = List<Text>()
   for at, option in words {
-    invariant found.size == at
     invariant every items: List<Text> {
       if words == option_words(items) { found == items[..at] }
     }
