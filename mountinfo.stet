@@ -11,13 +11,12 @@ import ./src/pieces
 import ./src/problem
 import ./src/record
 
-pub type Kind = column.Kind
-
 // Any `data` record is one. A line such as `Mount is Record { target as :mount_point }` gives a
 // field a name of its own.
 pub trait Record = record.Record
 
 pub type Column = column.Column
+pub type Kind = column.Kind
 pub type Problem = problem.Problem
 pub type Range = problem.Range
 
