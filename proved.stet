@@ -1,6 +1,9 @@
 // This file is only here for its proofs. Generic code is proved for the records that it's given, so
 // these have every column and every type of field between them.
 
+// The same line in mountinfo.stet doesn't reach this file, since that doesn't import it.
+must be proved
+
 import ./mountinfo { Record, read_line, read_table, write_line, write_table }
 import ./src/column { Column }
 import ./src/line { cell_of, dash_of, tags_of }
