@@ -37,6 +37,10 @@ ReadError is Shown {
 
 // Reads one line, with or without its newline. `line_number` is only for the error.
 pub fn read_line<R: Record>(line: [u8], line_number: Int = 1) -> R fails ReadError {
+  claim if fails error {
+    error.line_number == line_number and error.line == (line.strip_suffix("\n") else line)
+  }
+
   claim every mount: R {
     if record.spells(line, mount) { succeeds and identical(result, mount) }
   }
@@ -62,8 +66,27 @@ spec fn spells_table<R: Record>(text: [u8], mounts: [R]) -> Bool {
   lines.size == mounts.size and every at in 0..mounts.size { record.spells(lines[at], mounts[at]) }
 }
 
+spec fn are_read_from<R: Record>(mounts: [R], lines: [[u8]]) -> Bool {
+  mounts.size == lines.size and every at in 0..lines.size {
+    read_line<R>(lines[at], at + 1) returns mount and identical(mounts[at], mount)
+  }
+}
+
+spec fn is_first_error<R: Record>(error: ReadError, lines: [[u8]]) -> Bool {
+  number = error.line_number
+  1 <= number <= lines.size
+    and read_line<R>(lines[number - 1], number) fails own
+    and own == error
+    and every at in 0..number - 1 { read_line<R>(lines[at], at + 1) succeeds }
+}
+
 // Reads every line, and fails at the first that won't read.
 pub fn read_table<R: Record>(text: [u8]) -> List<R> fails ReadError {
+  spec each_line = pieces.pieces_of(text, '\n')
+
+  // On any text, it gives each line's record in order, or else the first bad line's own error.
+  claim if succeeds { are_read_from(result, each_line) }
+  claim if fails error { is_first_error<R>(error, each_line) }
   claim every mounts: [R] {
     if spells_table(text, mounts) { succeeds and identical(result, mounts) }
   }
@@ -71,7 +94,7 @@ pub fn read_table<R: Record>(text: [u8]) -> List<R> fails ReadError {
   lines = pieces.split(text, '\n')
   var found = List<R>()
   for at, line in lines {
-    invariant found.size == at
+    invariant are_read_from(found, each_line[..at])
 
     // If the text was written from a table, what's been read so far is the start of that table.
     invariant every mounts: [R] {

@@ -46,6 +46,22 @@ pub fn table_read_back(mounts: [Whole]) -> List<Whole> {
   read_table<Whole>(write_table(mounts))
 }
 
+// A table hides no mount and invents none. Since each record is what `read_line` gives, all that's
+// proved below of a line is true of each line in a table.
+pub proof fn tables_are_read_by_line(text: [u8]) {
+  spec lines = text.parts('\n')
+
+  claim if read_table<Whole>(text) returns mounts {
+    mounts.size <= lines.size and every at, line in lines {
+      if at < mounts.size {
+        read_line<Whole>(line) == mounts[at]
+      } else {
+        at == lines.size - 1 and line.is_empty()
+      }
+    }
+  }
+}
+
 // Whatever a path holds, it stays in its own column of its own line.
 pub proof fn paths_are_escaped(whole: Whole) {
   claim if write_line(whole) returns line {
