@@ -97,6 +97,41 @@ pub proof fn numbers_are_exact(line: [u8]) {
       and number_in(line, :master) == whole.master
       and number_in(line, :propagate_from) == whole.propagate_from
   }
+
+  claim if read_line<Partial>(line) returns partial {
+    number_in(line, :mount_id) == partial.id
+      and number_in(line, :minor) == partial.minor
+      and number_in(line, :master) == partial.master
+  }
+}
+
+spec fn text_in(line: [u8], column: Column) -> [u8]? {
+  octal.unescaped(try cell_of(bare(line), column))
+}
+
+// However the line spells it, a text is its own column with the escapes undone.
+pub proof fn texts_are_unescaped(line: [u8]) {
+  claim if read_line<Whole>(line) returns whole {
+    text_in(line, :root) == whole.root
+      and text_in(line, :mount_point) == whole.mount_point.bytes
+      and text_in(line, :fs_type) == whole.fs_type.bytes
+      and text_in(line, :source) == whole.source.bytes
+      and text_in(line, :super_options) == whole.super_options
+  }
+
+  claim if read_line<Partial>(line) returns partial {
+    text_in(line, :mount_point) == partial.target.bytes
+  }
+}
+
+// The kernel escapes more than `write_line` does, such as a `#` in a source.
+pub proof fn more_may_be_escaped(line: [u8], source: [u8], also_escaped: [u8]) {
+  require cell_of(bare(line), :source) == octal.escaped(source, also_escaped)
+
+  claim if read_line<Whole>(line) returns whole { whole.source.bytes == source }
+
+  texts_are_unescaped(line)
+  octal.escaping_reads_back(source, also_escaped)
 }
 
 pub data Tags { shared: Int?, master: Int?, propagate_from: Int?, unbindable: Bool }

@@ -192,5 +192,7 @@ fn write_bytes(bytes: [u8], reserved: [u8]) -> List<u8> {
 }
 
 fn read_text(word: [u8]) -> Text fails Problem {
+  claim if succeeds { result.bytes == octal.unescaped(word) }
+
   octal.unescape(word).into_text() else fail :not_utf8
 }

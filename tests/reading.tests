@@ -47,6 +47,11 @@ test "a record has only the columns that it needs, in any order" {
     == Few { source: `//host/a\b`, unbindable: true, mount_point: "/my disk" }
 }
 
+test "an escape that `write_line` wouldn't make is still undone" {
+  expect read_line<Few>(`1 2 0:3 / \057mnt rw - fuse sshfs\043me@host:/a\040b rw`)
+    == Few { source: "sshfs#me@host:/a b", unbindable: false, mount_point: "/mnt" }
+}
+
 type Renamed { id: u8, target: Text }
 
 Renamed is Record {
