@@ -62,13 +62,24 @@ pub proof fn tables_are_read_by_line(text: [u8]) {
   }
 }
 
+// A path that's just a dash would be taken for the end of the tags.
+spec fn escaped_path(path: [u8]) -> [u8] {
+  if path == "-" { `\055`.bytes } else { octal.escaped(path, "") }
+}
+
+spec fn has_paths(line: [u8], whole: Whole) -> Bool {
+  words = line.parts(' ')
+  not line.has('\n')
+    and words.size >= 10
+    and words[3] == escaped_path(whole.root)
+    and words[4] == escaped_path(whole.mount_point)
+    and words[words.size - 3] == escaped_path(whole.fs_type)
+    and words[words.size - 2] == escaped_path(whole.source)
+}
+
 // Whatever a path holds, it stays in its own column of its own line.
 pub proof fn paths_are_escaped(whole: Whole) {
-  claim if write_line(whole) returns line {
-    not line.has('\n')
-      and line.parts(' ')[4] == octal.escaped(whole.mount_point, "")
-      and (whole.root == "-" or line.parts(' ')[3] == octal.escaped(whole.root, ""))
-  }
+  claim if write_line(whole) returns line { has_paths(line, whole) }
 
   if write_line(whole) returns line { paths_are_spelled(line, whole) }
 }
@@ -76,8 +87,11 @@ pub proof fn paths_are_escaped(whole: Whole) {
 proof fn paths_are_spelled(line: [u8], whole: Whole) {
   require record.spells(line, whole)
 
-  claim cell_of(line, :mount_point) == octal.escaped(whole.mount_point, "")
-  claim whole.root == "-" or cell_of(line, :root) == octal.escaped(whole.root, "")
+  claim cell_of(line, :root) == escaped_path(whole.root)
+  claim cell_of(line, :mount_point) == escaped_path(whole.mount_point)
+  claim cell_of(line, :fs_type) == escaped_path(whole.fs_type)
+  claim cell_of(line, :source) == escaped_path(whole.source)
+  claim dash_of(line) == line.parts(' ').size - 4
 }
 
 spec fn bare(line: [u8]) -> [u8] { line.strip_suffix("\n") else line }
