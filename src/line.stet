@@ -50,6 +50,42 @@ pub spec fn cell_of(line: [u8], column: Column) -> [u8]? {
 // `column` is none if the problem is with the line as a whole.
 pub data Fault { column: Column?, problem: Problem }
 
+// The line ends, or has its lone dash, before this column. A line needn't have any tag.
+pub spec fn lacks(line: [u8], column: Column) -> Bool {
+  words = line.parts(' ')
+  dash = dash_of(line)
+  match column {
+    :mount_id => dash < 1 or line.size == 0
+    :parent_id => dash < 2
+    :major => dash < 3
+    :minor => dash < 3 or not words[2].has(':')
+    :root => dash < 4
+    :mount_point => dash < 5
+    :options => dash < 6
+    :shared | :master | :propagate_from | :unbindable => false
+    :fs_type => words.size <= dash + 1
+    :source => words.size <= dash + 2
+    :super_options => words.size <= dash + 3
+  }
+}
+
+spec fn lacks_first(line: [u8], column: Column) -> Bool {
+  lacks(line, column) and every other: Column {
+    if Int(other) < Int(column) { not lacks(line, other) }
+  }
+}
+
+// The line's layout really has this problem, and at this column.
+pub spec fn is_at_fault(line: [u8], column: Column?, problem: Problem) -> Bool {
+  blamed = column else return problem is :line_break and line.has('\n')
+  match problem {
+    :missing => lacks_first(line, blamed)
+    :no_dash => lacks_first(line, blamed) and not line.parts(' ').has("-")
+    :repeated_tag => tag_columns.has(blamed) and tags_named(tags_of(line), blamed).size > 1
+    else => false
+  }
+}
+
 pub type Line {
   head: [[u8]; first_tag],
   tags: List<[u8]>,
@@ -60,6 +96,7 @@ pub type Line {
 
 pub fn Line.split(line: [u8]) -> Line fails Fault {
   claim succeeds == is_well_formed(line)
+  claim if fails fault { is_at_fault(line, fault.column, fault.problem) }
   claim if succeeds {
     every column: Column { result.cell(column) == cell_of(line, column) }
   }
@@ -70,8 +107,8 @@ pub fn Line.split(line: [u8]) -> Line fails Fault {
   // Empty words are kept, since a mount whose source is "" has two spaces in a row.
   words = line.split(' ').list()
   dash = words.find("-") else words.size
+  if dash > 2 and not words[2].has(':') { fail missing(:minor) }
   if dash < first_tag { fail missing(head_columns[dash]) }
-  if not words[2].has(':') { fail missing(:minor) }
   if dash == words.size { fail Fault { column: :fs_type, problem: :no_dash } }
 
   tags = words[first_tag..dash]

@@ -37,6 +37,8 @@ test "the last column may have unescaped spaces" {
 test "a short line names the first column that it lacks" {
   (line, column) = each(
     ("1", Column.parent_id),
+    ("36 35 98", Column.minor),
+    ("  ", Column.minor),
     ("1 2 0:3", Column.root),
     ("1 2 0:3 / / - ext4 - rw ro x", Column.options),
     ("1 2 3 / / rw - ext4 /dev/sda rw", Column.minor),
