@@ -4,11 +4,14 @@
 // The same line in mountinfo.stet doesn't reach this file, since that doesn't import it.
 must be proved
 
-import ./mountinfo { Record, read_line, read_table, write_line, write_table }
-import ./src/column { Column }
-import ./src/line { cell_of, dash_of, tags_of }
+import ./mountinfo { Problem, ReadError, Record, read_line, read_table, write_line, write_table }
+import ./src/column { Column, tag_columns }
+import ./src/line { cell_of, dash_of, is_at_fault, is_well_formed, tags_of }
 import ./src/octal
+import ./src/options
 import ./src/record
+
+part proofs/refusals
 
 pub type Id = Int where 1 <= it <= 999_999
 pub type Major = u16 where it <= 4095

@@ -70,6 +70,10 @@ pub fn read<N: Integer>(word: [u8]) -> N fails Problem {
     if parsed_int(word) == value.widened() { succeeds and identical(result, value) }
   }
 
+  claim if fails problem {
+    problem == if parsed_int(word) is none { :not_a_number } else { :out_of_range(N.limits) }
+  }
+
   is_negative = word.starts_with("-")
   digits = if is_negative or word.starts_with("+") { word[1..] } else { word }
   if digits.is_empty() or not digits.all(byte => byte.is_digit()) { fail :not_a_number }

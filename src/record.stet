@@ -4,7 +4,8 @@ import type_parts { Refused, Unmet }
 import ./cells { Cells }
 import ./column { Column }
 import ./field { Field }
-import ./line { Fault, Line }
+import ./line { Fault, Line, cell_of, is_at_fault, is_well_formed }
+import ./problem { Problem }
 import ./rules
 
 pub data Binding { field: Text, column: Column }
@@ -15,12 +16,18 @@ pub trait Record: Owned reads, builds {
   // One for each field, in the order that they're declared.
   internal const bindings: List<Binding>
 
+  internal const has_rules: Bool
+
   internal spec cells(self) -> [[u8]?]
 
   internal to_cells(self) -> Cells
     claim result == @cells() and cells.are_words(result)
 
+  // A field holds this column, and its type refuses this cell with this problem.
+  internal spec refuses(column: Column, cell: [u8]?, problem: Problem) -> Bool
+
   internal from_line(line: [u8]) -> Self fails Fault
+    claim if fails fault { is_explained<Self>(line, fault) }
     claim every record: Self {
       if cells.holds(line, record.cells()) { succeeds and identical(result, record) }
     }
@@ -28,6 +35,7 @@ pub trait Record: Owned reads, builds {
 
 pub every record of Field is Record {
   bindings = bind()
+  has_rules = not Self.facts.rules.is_empty()
 
   // This runs as the caller's program is built, so a record that can't work stops the build.
   fn bind() -> List<Binding> fails Refused {
@@ -58,6 +66,16 @@ pub every record of Field is Record {
       )
       fail Fault { column: limited?.column, problem: rules.problem(rule, range: none) }
     }
+  }
+
+  spec fn refuses(column: Column, cell: [u8]?, problem: Problem) -> Bool {
+    for part<F> in Self {
+      if Self.bindings[part.index].column == column {
+        return F.from_cell(cell) fails own and own == problem
+      }
+    }
+
+    false
   }
 
   spec fn cells(self) -> [[u8]?] {
@@ -101,9 +119,22 @@ fn read_field<F: Field>(line: Line, column: Column) -> F fails Fault {
   F.from_cell(line.cell(column)) catch problem { fail Fault { column, problem } }
 }
 
+pub spec fn refuses<R: Record>(column: Column, cell: [u8]?, problem: Problem) -> Bool {
+  R.refuses(column, cell, problem)
+}
+
+// A fault is in the line's layout, or in the cell of the column that it names, or in the record's
+// own `where`.
+pub spec fn is_explained<R: Record>(line: [u8], fault: Fault) -> Bool {
+  if not is_well_formed(line) { return is_at_fault(line, fault.column, fault.problem) }
+  (fault.column is some(column) and R.refuses(column, cell_of(line, column), fault.problem))
+    or (R.has_rules and fault.problem is :breaks_rule(_))
+}
+
 pub spec fn spells<R: Record>(line: [u8], record: R) -> Bool { cells.holds(line, record.cells()) }
 
 pub fn read<R: Record>(line: [u8]) -> R fails Fault {
+  claim if fails fault { is_explained<R>(line, fault) }
   claim every record: R {
     if spells(line, record) { succeeds and identical(result, record) }
   }

@@ -154,6 +154,11 @@ fn read_options(word: [u8]) -> List<Text> fails Problem {
     if pieces.joined(option_words(items), ',') == word { succeeds and result == items }
   }
 
+  claim if fails problem {
+    problem is :not_utf8
+      and any option in options.split(word) { octal.unescaped(option).utf8() is none }
+  }
+
   words = options.split(word)
   prove every items: List<Text> {
     if pieces.joined(option_words(items), ',') == word { words == option_words(items) }
@@ -193,6 +198,8 @@ fn write_bytes(bytes: [u8], reserved: [u8]) -> List<u8> {
 
 fn read_text(word: [u8]) -> Text fails Problem {
   claim if succeeds { result.bytes == octal.unescaped(word) }
+  claim if fails problem { problem is :not_utf8 }
+  claim succeeds == (octal.unescaped(word).utf8() is not none)
 
   octal.unescape(word).into_text() else fail :not_utf8
 }
