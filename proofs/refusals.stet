@@ -98,6 +98,21 @@ spec fn breaks_partials_rule(line: [u8], problem: Problem) -> Bool {
     and parsed_int(cell_of(line, :minor) else []) == id
 }
 
+// No text can crash or hang a call, or the printing of its error.
+pub fn make_every_call(text: [u8]) {
+  claim never panics
+  claim terminates
+
+  _ = rewritten<Whole>(text)
+  _ = rewritten<Partial>(text)
+}
+
+fn rewritten<R: Record>(text: [u8]) -> List<u8> {
+  (write_line(read_line<R>(text)) + write_table(read_table<R>(text))) catch error {
+    "{error}".into_bytes()
+  }
+}
+
 proof fn rule_is_broken(line: [u8]) {
   claim if record.read<Partial>(line) fails fault and fault.problem is :breaks_rule(_) {
     fault.column is none and breaks_partials_rule(line, fault.problem)
