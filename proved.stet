@@ -10,6 +10,7 @@ import ./src/line { cell_of, dash_of, is_at_fault, is_well_formed, tags_of }
 import ./src/octal
 import ./src/options
 import ./src/record
+import ./src/value { has_options }
 
 part proofs/refusals
 
@@ -149,6 +150,18 @@ pub proof fn more_may_be_escaped(line: [u8], source: [u8], also_escaped: [u8]) {
 
   texts_are_unescaped(line)
   octal.escaping_reads_back(source, also_escaped)
+}
+
+pub data Options { options: List<Text>, super_options: List<Text> }
+
+// In a column with no SELinux label, no escape or quote can forge an option or hide one.
+pub proof fn options_end_at_commas(line: [u8]) {
+  claim if read_line<Options>(line) returns mount {
+    cell_of(bare(line), :options) is some(word)
+      and has_options(word, mount.options)
+      and cell_of(bare(line), :super_options) is some(super_word)
+      and has_options(super_word, mount.super_options)
+  }
 }
 
 pub data Tags { shared: Int?, master: Int?, propagate_from: Int?, unbindable: Bool }

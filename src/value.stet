@@ -149,7 +149,20 @@ proof fn options_are_a_word(items: [Text]) {
   pieces.has_no_other_byte(option_words(items), ',', '"')
 }
 
+// Says nothing of a column with an SELinux label, whose commas don't all end an option.
+pub spec fn has_options(word: [u8], texts: [Text]) -> Bool {
+  opaque
+
+  not options.has_no_label(word) or are_unescaped(texts, pieces.pieces_of(word, ','))
+}
+
+spec fn are_unescaped(texts: [Text], words: [[u8]]) -> Bool {
+  texts.size == words.size
+    and every at in 0..words.size { texts[at].bytes == octal.unescaped(words[at]) }
+}
+
 fn read_options(word: [u8]) -> List<Text> fails Problem {
+  claim if succeeds { has_options(word, result) }
   claim every items: List<Text> {
     if pieces.joined(option_words(items), ',') == word { succeeds and result == items }
   }
@@ -168,6 +181,7 @@ fn read_options(word: [u8]) -> List<Text> fails Problem {
 
   var found = List<Text>()
   for at, option in words {
+    invariant are_unescaped(found, words[..at])
     invariant every items: List<Text> {
       if words == option_words(items) { found == items[..at] }
     }

@@ -20,7 +20,8 @@ test "an escaped comma doesn't begin an option" {
 }
 
 test "an SELinux label keeps its commas" {
-  label = `context="system_u:object_r:container_file_t:s0:c1,c2,c3"`
+  name = each("context", "fscontext", "defcontext", "rootcontext")
+  label = "{name}=\"system_u:object_r:container_file_t:s0{each("", ":c1,c2,c3")}\""
   expect options_in("rw,{label},size=4k") == ["rw", label, "size=4k"]
 }
 
