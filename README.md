@@ -17,7 +17,8 @@ fn main() {
   Console.print(line.utf8_lossy())  // 36 0 0:0 none /my\040disk none shared:2 - ext4 none none
 
   _ = mountinfo.read_line<Mount>("1000000 35 8:1 / / rw - ext4 /dev/sda1 rw") catch error {
-    Console.print("{error}")  // line 1: mount_id is outside its range, 0 to 999999: 1000000 35 …
+    Console.print("{error}")
+    // line 1: mount_id is outside its range, 0 to 999999: 1000000 35 8:1 / / rw - ext4 /dev/sda1 rw
   }
 }
 ```
