@@ -1,0 +1,44 @@
+#!/bin/sh
+# A record that can't work has to stop its caller's build, with a message that says why.
+set -eu
+
+package=$PWD
+caller=$(mktemp -d)
+trap 'rm -rf "$caller"' EXIT
+stet new "$caller" tool empty
+cd "$caller"
+stet add "$package" linux/mountinfo
+
+# Builds a program that declares Mount as $1, and makes the call $2.
+build() {
+  printf 'import linux/mountinfo\n\n%s\n\nfn main() { _ = mountinfo.%s }\n' "$1" "$2" > src/main.stet
+  stet build --dev src/main.stet -o program > said 2>&1
+}
+
+# Expects each of the four calls to be refused for the record $1, with the words $2.
+refused() {
+  for call in 'read_line<Mount>("")' 'read_table<Mount>("")' 'write_table<Mount>([])' \
+    'write_line(List<Mount>()[0])'
+  do
+    if build "$1" "$call" || ! grep -qF "$2" said; then
+      echo "Expected \"$2\" from $call with: $1"
+      cat said
+      exit 1
+    fi
+  done
+}
+
+# A good record builds, so the others fail only for what's wrong with them.
+build 'data Mount { root: Text }' 'read_line<Mount>("")' || { cat said; exit 1; }
+
+refused 'data Mount { target: Text }' "\`target\` isn't a column."
+refused 'data Mount { major: Text }' 'The column `major` needs an integer type.'
+refused 'data Mount { shared: Int }' 'The column `shared` needs an optional integer type'
+refused 'data Mount { major: F64 }' 'A field can be an integer, an optional integer, Text,'
+refused 'type Mount { root: Text }' "\`Mount\` doesn't meet the trait"
+
+refused 'data Mount { root: Text, path: Text }
+Mount is mountinfo.Record { path as :root }' 'Two fields hold the column `root`.'
+
+refused 'data Mount { root: Text, label: Text = "" }
+Mount is mountinfo.Record { skip label }' "\`label\` can't be skipped"
