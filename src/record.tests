@@ -19,6 +19,27 @@ test "a field's type has to suit its column" {
   expect refusal<Int?>("unbindable") == "The column `unbindable` needs Bool."
 }
 
+fn columns_for<F: Field>() -> Text {
+  Column.all.map(column => column.name).filter(name => refusal<F>(name) == "none").join(" ")
+}
+
+type Group = u8 where it > 0
+type Label = distinct Text
+
+test "each type fits just the columns that README.md gives it" {
+  expect columns_for<Int>() == "mount_id parent_id major minor"
+  expect columns_for<Int?>() == "shared master propagate_from"
+  expect columns_for<Text>() == "root mount_point options fs_type source super_options"
+  expect columns_for<List<Text>>() == "options super_options"
+  expect columns_for<Bool>() == "unbindable"
+  expect columns_for<Text?>() == ""
+
+  expect columns_for<List<u8>>() == columns_for<Text>()
+  expect columns_for<Label>() == columns_for<Text>()
+  expect columns_for<Group>() == columns_for<Int>()
+  expect columns_for<Group?>() == columns_for<Int?>()
+}
+
 test "a column has at most one field" {
   expect refusal<Text>("path", :root, [Binding { field: "root", column: :root }])
     == "Two fields hold the column `root`."

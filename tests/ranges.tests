@@ -45,6 +45,25 @@ test "a number outside it is refused, with the range that was declared" {
   expect read_line<Mount>(line) fails ReadError(error) and "{error}" == "line 1: {message}: {line}"
 }
 
+type Wide = u8 where -5 <= it <= 1000
+type Huge = u64 where it > 0xffff_ffff_ffff_fff0
+type Worded = Int where it <= 9, "must be one digit"
+
+data Odd { mount_id: Wide, parent_id: Huge, device: Worded, number: Int } where number <= 99
+Odd is Record { device as :major, number as :minor }
+
+test "a refusal gives the range that really applies, or the rule's own words" {
+  huge = u64.max_value()
+  (start, message) = each(
+    ("256 {huge} 1:1", "mount_id is outside its range, 0 to 255"),
+    ("1 1 1:1", "parent_id is outside its range, 18446744073709551601 to {huge}"),
+    ("1 {huge} 10:1", "device breaks the rule `must be one digit`"),
+    ("1 {huge} 1:100", "number breaks the rule `number <= 99`"),
+  )
+  line = "{start} / / rw - a b c"
+  expect read_line<Odd>(line) fails ReadError(error) and "{error}" == "line 1: {message}: {line}"
+}
+
 test "any number is either read exactly or refused" (number: i128) {
   line = "1 1 {number}:1 / / rw - a b c"
   if 0 <= number <= 4095 {
