@@ -55,16 +55,27 @@ Name each field after its column, in any order. A wrong name or type stops your 
 
 ## What's proved
 - A record that's written reads back as the same record, and so does a table of them.
-- Any bytes that are escaped read back. A written root or mount point has its spaces, tabs, newlines
-  and backslashes as three-digit octal escapes, and stays in its own column of its own line.
+- Any bytes that are escaped read back. A written root, mount point, filesystem type or source has
+  its spaces, tabs, newlines and backslashes as three-digit octal escapes, and stays in its own column
+  of its own line.
+- A text that's read is its own column with the escapes undone, even ones that `write_line` wouldn't
+  make, such as the kernel's `\043`.
+- A list of options is split at each comma that isn't escaped, and nowhere else, unless its column
+  has a quoted SELinux label.
 - The tags that are read are exactly those between the sixth word and the first lone dash. Two lines
   that both read, and differ only past that dash, have the same tags.
 - A number that's read is exactly the one in the line, so one that doesn't fit its field is refused.
-- No index or arithmetic in the package can panic.
+- On any text, `read_table` gives each line's record in order, just as `read_line` would, or else
+  fails with the first bad line's error and number.
+- An error has its line, and names a field that really has that problem, so a good line is never
+  refused. A short line names the first column that it lacks. The error names no field only for a
+  newline inside the line, or for the record's own `where`.
+- No text can make a call panic or loop forever, short of running out of memory.
 
-Generic code is proved for the records that it's given. Here those are the ones in proved.stet, which
-have every column and every type of field between them. To have the round trip proved for your own
-record, state it in your program:
+These proofs stop at the records in proved.stet, since generic code is proved for the records that
+it's given. Those have every column and every type in the table above between them, and each rule is
+proved for one or two of them. To have the round trip proved for your own record, state it in your
+program:
 
 ```stet
 pub proof fn reads_back(mount: Mount) {
@@ -72,5 +83,14 @@ pub proof fn reads_back(mount: Mount) {
 }
 ```
 
-A `where` is checked at run time, on every read. These are only tested: what an error says, which
-records stop a build, that the kernel's own lines are accepted, and how their options are split.
+A `where` is checked at run time, on every read, and one of yours that panics isn't caught.
+
+These are only tested:
+- The words that an error prints, the text of a broken rule, and the field that's named when a
+  record's own `where` limits just one.
+- How options are split in a column that has an SELinux label.
+- That the kernel's lines have the layout that the proofs call good. The tests use samples, and a
+  printer that imitates the kernel's.
+- What's written for a column that the record lacks.
+- Which records stop a build, and the examples on this page. The scripts in test/ try those in a new
+  project.

@@ -1,5 +1,5 @@
 // This file is only here for its proofs. Generic code is proved for the records that it's given, so
-// these have every column and every type of field between them.
+// these have every column, and every integer, text and list type, between them.
 
 // The same line in mountinfo.stet doesn't reach this file, since that doesn't import it.
 must be proved
