@@ -68,8 +68,8 @@ Name each field after its column, in any order. A wrong name or type stops your 
 - On any text, `read_table` gives each line's record in order, just as `read_line` would, or else
   fails with the first bad line's error and number.
 - An error has its line, and names a field that really has that problem, so a good line is never
-  refused. A short line names the first column that it lacks. The error names no field only for a
-  newline inside the line, or for the record's own `where`.
+  refused. A column that it calls missing is the first that the line lacks. It names no field only
+  for a newline inside the line, or for the record's own `where`.
 - No text can make a call panic or loop forever, short of running out of memory.
 
 These proofs stop at the records in proved.stet, since generic code is proved for the records that

@@ -27,7 +27,9 @@ spec fn is_bad_for_whole(column: Column, cell: [u8]?, problem: Problem) -> Bool 
     :master => is_bad_number(cell, Int.min_value(), Int.max_value(), problem)
     :propagate_from => is_bad_number(cell, 0, u32.max_value(), problem)
     :mount_point => is_bad_text(cell, problem)
-      or (problem is :breaks_rule(_) and not octal.unescaped(cell else []).starts_with("/"))
+      or (problem is :breaks_rule(_)
+        and cell is some(word)
+        and not octal.unescaped(word).starts_with("/"))
     :fs_type | :source => is_bad_text(cell, problem)
     :options => any option in options.split(cell else []) { is_bad_text(option, problem) }
     :root | :unbindable | :super_options => false
