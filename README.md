@@ -70,7 +70,7 @@ Name each field after its column, in any order. A wrong name or type stops your 
 - An error has its line, and names a field that really has that problem, so a good line is never
   refused. A column that it calls missing is the first that the line lacks. It names no field only
   for a newline inside the line, or for the record's own `where`.
-- No text can make a call panic or loop forever, short of running out of memory.
+- No text or record can make a call panic or loop forever, short of running out of memory.
 
 These proofs stop at the records in proved.stet, since generic code is proved for the records that
 it's given. Those have every column and every type in the table above between them, and each rule is

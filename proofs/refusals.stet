@@ -100,19 +100,21 @@ spec fn breaks_partials_rule(line: [u8], problem: Problem) -> Bool {
     and parsed_int(cell_of(line, :minor) else []) == id
 }
 
-// No text can crash or hang a call, or the printing of its error.
-pub fn make_every_call(text: [u8]) {
+// No text or record can crash or hang a call, or the printing of its error.
+pub fn make_every_call(text: [u8], wholes: [Whole], partials: [Partial]) {
   claim never panics
   claim terminates
 
-  _ = rewritten<Whole>(text)
-  _ = rewritten<Partial>(text)
+  make_calls(text, wholes)
+  make_calls(text, partials)
 }
 
-fn rewritten<R: Record>(text: [u8]) -> List<u8> {
-  (write_line(read_line<R>(text)) + write_table(read_table<R>(text))) catch error {
-    "{error}".into_bytes()
-  }
+// Each call is made whatever became of the others, so that the claims cover all of its inputs.
+fn make_calls<R: Record>(text: [u8], mounts: [R]) {
+  _ = read_line<R>(text) catch error { _ = "{error}" }
+  _ = read_table<R>(text) catch error { _ = "{error}" }
+  _ = write_table(mounts)
+  for mount in mounts { _ = write_line(mount) }
 }
 
 proof fn rule_is_broken(line: [u8]) {
