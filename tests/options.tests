@@ -29,6 +29,11 @@ test "any other quote doesn't hide the options after it" {
   expect options_in(`lowerdir="/a,upperdir=/b",ro`) == [`lowerdir="/a`, `upperdir=/b"`, "ro"]
 }
 
+test "a label that isn't closed doesn't hide the options after it" {
+  broken = each(`context="`, `context="a`, `context="a"b`)
+  expect options_in("rw,{broken},nosuid,nodev") == ["rw", broken, "nosuid", "nodev"]
+}
+
 test "options are joined by commas" {
   expect write_line(Mount { options: ["ro", "nodev"], super_options: ["a=b,c"] })
     == `0 0 0:0 none none ro,nodev - none none a=b\054c`.bytes
