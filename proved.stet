@@ -154,7 +154,7 @@ pub proof fn more_may_be_escaped(line: [u8], source: [u8], also_escaped: [u8]) {
 
 pub data Options { options: List<Text>, super_options: List<Text> }
 
-// In a column with no SELinux label, no escape or quote can forge an option or hide one.
+// No escape or quote can forge an option or hide one.
 pub proof fn options_end_at_commas(line: [u8]) {
   claim if read_line<Options>(line) returns mount {
     cell_of(bare(line), :options) is some(word)

@@ -149,11 +149,12 @@ proof fn options_are_a_word(items: [Text]) {
   pieces.has_no_other_byte(option_words(items), ',', '"')
 }
 
-// Says nothing of a column with an SELinux label, whose commas don't all end an option.
 pub spec fn has_options(word: [u8], texts: [Text]) -> Bool {
   opaque
 
-  not options.has_no_label(word) or are_unescaped(texts, pieces.pieces_of(word, ','))
+  any words: [[u8]] {
+    options.is_split(word, words) and are_unescaped(texts, words)
+  }
 }
 
 spec fn are_unescaped(texts: [Text], words: [[u8]]) -> Bool {

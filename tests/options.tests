@@ -34,6 +34,23 @@ test "a label that isn't closed doesn't hide the options after it" {
   expect options_in("rw,{broken},nosuid,nodev") == ["rw", broken, "nosuid", "nodev"]
 }
 
+// In each of these, the first quote has more after it, so it can't close an earlier label.
+table Sample  | options: [Str] {
+  plain       | ["nosuid"]
+  label       | [`context="u:r:t:s0:c1,c2"`]
+  short_label | [`fscontext="u:r:t:s0"`]
+  last_comma  | [`rootcontext="a,,"`]
+  unclosed    | [`context="a`, "b"]
+  overrun     | [`defcontext="a`, `b"c`]
+  two_quotes  | [`context="a"b`, `c"`]
+  other_name  | [`mycontext="a`, `b"`]
+}
+
+test "whole labels stay whole among broken ones" (samples: List<Sample>) {
+  expected = samples.flat_map(sample => sample.options.map(option => "{option}"))
+  expect options_in(expected.join(",")) == expected
+}
+
 test "options are joined by commas" {
   expect write_line(Mount { options: ["ro", "nodev"], super_options: ["a=b,c"] })
     == `0 0 0:0 none none ro,nodev - none none a=b\054c`.bytes
