@@ -27,4 +27,5 @@
 - In a list of options, commas and double quotes are written as escapes. A comma at the end of the
   column begins no option.
 - A quoted SELinux `context`, `fscontext`, `defcontext` or `rootcontext` is one option, commas and all.
+  Its second quote has to end the option. Otherwise it's split like any other text.
 - A record can't `skip` a field, or have two fields for one column.

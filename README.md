@@ -60,8 +60,8 @@ Name each field after its column, in any order. A wrong name or type stops your 
   of its own line.
 - A text that's read is its own column with the escapes undone, even ones that `write_line` wouldn't
   make, such as the kernel's `\043`.
-- A list of options is split at each comma that isn't escaped, and nowhere else, unless its column
-  has a quoted SELinux label.
+- A list of options is split at each comma that isn't escaped, and nowhere else. Only a comma between
+  the quotes of an SELinux label can be passed over.
 - The tags that are read are exactly those between the sixth word and the first lone dash. Two lines
   that both read, and differ only past that dash, have the same tags.
 - A number that's read is exactly the one in the line, so one that doesn't fit its field is refused.
@@ -88,7 +88,7 @@ A `where` is checked at run time, on every read, and one of yours that panics is
 These are only tested:
 - The words that an error prints, the text of a broken rule, and the field that's named when a
   record's own `where` limits just one.
-- How options are split in a column that has an SELinux label.
+- That an SELinux label is kept as one option, and not split at its commas.
 - That the kernel's lines have the layout that the proofs call good. The tests use samples, and a
   printer that imitates the kernel's.
 - What's written for a column that the record lacks.

@@ -4,7 +4,7 @@
 import ./pieces
 
 // SELinux prints these with their commas unescaped, as in `context="u:r:t:s0:c1,c2"`.
-const label_names: [Str] = ["context", "fscontext", "defcontext", "rootcontext"]
+const label_starts: [Str] = ["context=", "fscontext=", "defcontext=", "rootcontext="]
 
 // A label is in quotes, with no quote inside it and nothing after it.
 spec fn is_label(option: [u8]) -> Bool {
@@ -28,23 +28,33 @@ pub fn split(word: [u8]) -> List<List<u8>> {
   claim if not word.has('"') { result == pieces.pieces_of(word, ',') }
 
   parts = pieces.split(word, ',')
-  if not word.has('"') { return parts.map(part => copy part) }
+  var options = List<List<u8>>(), at = 0
+  while at < parts.size {
+    // The options so far make up the parts that have been passed.
+    invariant 0 <= at <= parts.size and options.flat_map(option => option.parts(',')) == parts[..at]
+    invariant every option in options { not option.has(',') or is_label(option) }
+    invariant if not word.has('"') { options == parts[..at] }
 
-  var options = List<List<u8>>()
-  for part in parts {
-    if edit options.last() is some(previous) and is_open_label(previous) {
-      previous.push(',')
-      previous.extend(part)
-    } else {
-      options.push(part)
-    }
+    end = at + (parts_in_label(parts[at..]) else 1)
+    proof pieces.splits_back(parts[at..end], ',')
+    options.push(parts[at..end].join(","))
+    at = end
   }
 
   options
 }
 
-// Other quotes mean nothing. If they did, one in a folder's name could hide the options after it.
-fn is_open_label(option: [u8]) -> Bool {
-  (name, rest) = option.cut_bytes(`="`)
-  rest is some(label) and not label.ends_with(`"`) and label_names.any(known => known.bytes == name)
+// Returns none unless `parts` begins with a label that its commas have cut up. Other quotes mean
+// nothing. If they did, one in a folder's name could hide the options after it.
+fn parts_in_label(parts: [[u8]]) -> Int? {
+  require parts.size > 0
+  claim if result is some(count) {
+    1 < count <= parts.size and parts[0].has('"') and is_label(parts[..count].join(","))
+  }
+
+  if not parts[0].has('"') { return none }
+  count = (try parts[1..].find_where(part => part.has('"'))) + 2
+  label = parts[..count].join(",")
+  [start, _, after] = label.split('"').list() else return none
+  if after.is_empty() and label_starts.any(known => known.bytes == start) { count } else { none }
 }
