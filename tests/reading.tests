@@ -91,6 +91,13 @@ test "each problem is put in words" {
   expect error_of<Mount>(line) == "line 1: {words}: {line}"
 }
 
+test "a line's control characters are kept in its error, but never printed" {
+  line = "300 2 0:3 / /a{each("\u{1b}", "\r", "\n", "\u{9b}", "\u{202e}")}b rw - a b c"
+  expect read_line<Renamed>(line) fails ReadError(error)
+    and error.line == line.bytes
+    and "{error}".ends_with(": 300 2 0:3 / /a\u{fffd}b rw - a b c")
+}
+
 expect read_line<Few>("1 2 0:3") fails ReadError { field: some("root"), problem: :missing, .. }
 
 data Child { mount_id: Int, parent_id: Int } where mount_id != parent_id, parent_id <= 99
