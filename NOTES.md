@@ -17,6 +17,7 @@
 - Every line needs all of its columns, but only the values that the record has fields for are checked.
 - An error names the column if the record has no field for it. It names no field for a newline inside
   a line, or for a record's `where` that isn't a range on one field.
+- An error's text shows each of the line's control characters as U+FFFD. Its `line` has the real bytes.
 - A blank line in a table is refused. Only a newline ends a line, so a carriage return is data.
 - Single spaces separate the columns, so a column can be empty, as the kernel's source can.
 - The super options take the rest of the line, spaces and all.

@@ -48,6 +48,8 @@ Name each field after its column, in any order. A wrong name or type stops your 
 - An integer, a text or a list may have a `where`, and so may the record. A line that breaks one is refused.
 - A path needn't be UTF-8, and a `Text` field refuses one that isn't. If others can make mounts, use
   `List<u8>`, so that one odd name can't stop you from reading the table.
+- A path that's read may hold newlines or terminal escapes, so print other people's paths with
+  `Console.line`, as the demo does.
 - To look for one option, use `List<Text>`. A whole column is unescaped, so there a comma inside a
   value looks like one between options.
 - To give a field a name of its own, write `Mount is mountinfo.Record { target as :mount_point }`. If

@@ -6,6 +6,7 @@ pub module
 must be proved
 must only panic explicitly
 
+import printf
 import ./src/column
 import ./src/pieces
 import ./src/problem
@@ -31,7 +32,9 @@ pub data ReadError {
 
 ReadError is Shown {
   fn text(self) -> Text {
-    "line {@line_number}: {@field else "the line"} {@problem}: {@line.utf8_lossy()}"
+    // Whoever names a mount chooses these bytes, and the kernel leaves terminal escapes in them.
+    line = printf.replace_control_chars(@line.utf8_lossy())
+    "line {@line_number}: {@field else "the line"} {@problem}: {line}"
   }
 }
 

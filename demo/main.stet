@@ -3,14 +3,15 @@
 
 import io
 import mountinfo
+import system
 
 type MountId = Int where 0 <= it <= 0xffff_ffff
 
 // The paths are bytes, so that a name which isn't UTF-8 doesn't stop the audit.
 data Mount { mount_id: MountId, root: List<u8>, mount_point: List<u8>, shared: Int?, master: Int? }
 
-fn findings(mount: Mount) -> List<Text> {
-  var found = List<Text>()
+fn findings(mount: Mount) -> List<LogLine> {
+  var found = List<LogLine>()
   if mount.shared is some(group) { found.push("shares events with group {group}") }
   if mount.master is some(group) { found.push("gets events from group {group}") }
   if mount.root.ends_with("//deleted") { found.push("is stale") }
@@ -20,9 +21,9 @@ fn findings(mount: Mount) -> List<Text> {
 fn main() {
   mounts = mountinfo.read_table<Mount>(io.read("/proc/self/mountinfo"))
   for mount in mounts {
-    for finding in findings(mount) {
-      Console.print("{mount.mount_id} {mount.mount_point.utf8_lossy()} {finding}")
-    }
+    // A path may hold newlines and terminal escapes, and `Console.line` quotes one that does.
+    path = system.decode_file_name(mount.mount_point)
+    for finding in findings(mount) { Console.line("{mount.mount_id} {path} {finding}") }
   }
 
   Console.print("{mounts.size.with_noun("mount", "mounts")} checked")

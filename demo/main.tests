@@ -22,8 +22,8 @@ test "the audit lists shared and stale mounts" {
   ])
   expect printed == [
     "20 / shares events with group 1",
-    "22 /my files gets events from group 1",
-    "22 /my files is stale",
+    `22 "/my files" gets events from group 1`,
+    `22 "/my files" is stale`,
     "3 mounts checked",
   ]
 }

@@ -86,10 +86,12 @@ test "each problem is put in words" {
     ("1 2 0:3 / / rw propagate_from:256 - a b c", "propagate_from is outside its range, 0 to 255"),
     ("1 2 0:3 / / rw a b c", "fs_type has no lone dash before it"),
     ("1 2 0:3 / / rw - a", "source is missing"),
-    ("1 2 0:3 / /\n rw - a b c", "the line has a newline inside it"),
   )
   expect error_of<Mount>(line) == "line 1: {words}: {line}"
 }
+
+expect error_of<Mount>("1 2 0:3 / /\n rw - a b c")
+  == "line 1: the line has a newline inside it: 1 2 0:3 / /\u{fffd} rw - a b c"
 
 test "a line's control characters are kept in its error, but never printed" {
   line = "300 2 0:3 / /a{each("\u{1b}", "\r", "\n", "\u{9b}", "\u{202e}")}b rw - a b c"
