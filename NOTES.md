@@ -4,6 +4,17 @@
 - SPEC.md has a record hold only some columns, yet be written as a whole line. The columns that it
   lacks are written as `0` or `none`, so reading and then writing loses them. Should a caller be able
   to rewrite some columns of an existing line and keep the rest?
+- Options that are read as one `Text` or `List<u8>` lose their escapes, so the one option
+  `lowerdir=/a\054ro` is written back as two, `lowerdir=/a,ro`. Should those types be refused for
+  options, which would leave just `List<Text>`?
+- `List<Text>` is the only safe way to look for one option, but one that isn't UTF-8, such as an overlay's
+  folder, then stops `read_table`. Should options also be allowed as a `List<List<u8>>`?
+- 9p prints backslashes unescaped, so `path=C:\101` is read as `path=C:A`, and `path=C:\2024` is refused
+  as not UTF-8. Should only the escapes that the kernel makes be undone, and not all 256?
+- A table that's cut off inside its last line's super options is read without an error, since the last
+  newline is optional. The kernel always prints it. Should `read_table` require it?
+- SPEC.md has an error name the field that failed. A rule on the whole record names none unless it's a
+  range, even `where mount_point.starts_with("/")`. Is it enough that the error quotes the rule?
 
 ## Rules that must always hold
 1. A record that I write reads back as the same record.

@@ -51,7 +51,8 @@ Name each field after its column, in any order. A wrong name or type stops your 
 - A path that's read may hold newlines or terminal escapes, so print other people's paths with
   `Console.line`, as the demo does.
 - To look for one option, use `List<Text>`. A whole column is unescaped, so there a comma inside a
-  value looks like one between options.
+  value looks like one between options, and is written back as one. But a list refuses an option that
+  isn't UTF-8, so to carry on past such a mount, call `read_line` for each line.
 - To give a field a name of its own, write `Mount is mountinfo.Record { target as :mount_point }`. If
   the record has private fields, its line also needs `may read, build`.
 
