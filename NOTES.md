@@ -1,28 +1,15 @@
 # Notes
 
-## Open questions
-- SPEC.md has a record hold only some columns, yet be written as a whole line. The columns that it
-  lacks are written as `0` or `none`, so reading and then writing loses them. Should a caller be able
-  to rewrite some columns of an existing line and keep the rest?
-- Options that are read as one `Text` or `List<u8>` lose their escapes, so the one option
-  `lowerdir=/a\054ro` is written back as two, `lowerdir=/a,ro`. Should those types be refused for
-  options, which would leave just `List<Text>`?
-- `List<Text>` is the only safe way to look for one option, but one that isn't UTF-8, such as an overlay's
-  folder, then stops `read_table`. Should options also be allowed as a `List<List<u8>>`?
-- 9p prints backslashes unescaped, so `path=C:\101` is read as `path=C:A`, and `path=C:\2024` is refused
-  as not UTF-8. Should only the escapes that the kernel makes be undone, and not all 256?
-- A table that's cut off inside its last line's super options is read without an error, since the last
-  newline is optional. The kernel always prints it. Should `read_table` require it?
-- SPEC.md has an error name the field that failed. A rule on the whole record names none unless it's a
-  range, even `where mount_point.starts_with("/")`. Is it enough that the error quotes the rule?
-
 ## Rules that must always hold
-1. A record that I write reads back as the same record.
+1. A record that I write reads back as the same record, whatever bytes its options hold.
 2. Spaces, tabs, newlines and backslashes in a path are written as three-digit octal escapes, so no
    path can add a column or a line.
 3. The tags end at the lone dash. Nothing past it is ever taken as a tag.
 4. A number that's outside my field's range is refused, and never wrapped or truncated.
-5. When a line won't read, I'm told which line and which field, and my program doesn't crash.
+5. When a line won't read, I'm told which line and which field, and my program doesn't crash. A rule on
+   the whole record may name no field, and then the error quotes the rule.
+6. An escaped comma never begins an option, whatever type I read the options as, and also after I write
+   them and read them again.
 
 ## Other rules
 - Every line needs all of its columns, but only the values that the record has fields for are checked.
@@ -34,7 +21,7 @@
 - The super options take the rest of the line, spaces and all.
 - Unknown tags are ignored. A known tag that's given twice is refused.
 - A number may have a sign or leading zeros. A negative one is accepted if the field's type allows it.
-- Any escape from `\000` to `\377` is read. A backslash that begins no escape stands for itself.
+- A backslash that begins no escape stands for itself.
 - A value that's just `-` is written as `\055`, so a written line has only one lone dash.
 - In a list of options, commas and double quotes are written as escapes. A comma at the end of the
   column begins no option.

@@ -56,6 +56,16 @@ Name each field after its column, in any order. A wrong name or type stops your 
 - To give a field a name of its own, write `Mount is mountinfo.Record { target as :mount_point }`. If
   the record has private fields, its line also needs `may read, build`.
 
+## Limits
+- Writing makes a line from the record alone, so reading and then writing loses the other columns and
+  any unknown tags.
+- Every escape from `\000` to `\377` is undone. A filesystem that prints a bare backslash before three
+  such digits, as 9p can, is misread: `path=C:\101` gives `path=C:A`.
+- A table's last newline is optional, so a table that's cut off inside its last super options can't be
+  noticed.
+- An error for a `where` on the whole record quotes the rule, and may name no field. To have a field
+  named, put the rule on that field's type.
+
 ## What's proved
 - A record that's written reads back as the same record, and so does a table of them.
 - Any bytes that are escaped read back. A written root, mount point, filesystem type or source has
