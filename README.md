@@ -41,7 +41,7 @@ Name each field after its column, in any order. A wrong name or type stops your 
 |-|-|-|
 | `mount_id`, `parent_id`, `major`, `minor` | `Int`, `u8` to `u64`, or `i8` to `i32` | `0` |
 | `root`, `mount_point`, `fs_type`, `source` | `Text` or `List<u8>` | `none` |
-| `options`, `super_options` | `List<Text>`, or `Text` or `List<u8>` for the whole column | `none` |
+| `options`, `super_options` | `List<Text>` or `List<List<u8>>`, or `Text` or `List<u8>` for the whole column | `none` |
 | `shared`, `master`, `propagate_from` | An optional integer, such as `Int?` | Left out |
 | `unbindable` | `Bool` | Left out |
 
@@ -50,9 +50,10 @@ Name each field after its column, in any order. A wrong name or type stops your 
   `List<u8>`, so that one odd name can't stop you from reading the table.
 - A path that's read may hold newlines or terminal escapes, so print other people's paths with
   `Console.line`, as the demo does.
-- To look for one option, use `List<Text>`. A whole column is unescaped, so there a comma inside a
-  value looks like one between options, and is written back as one. But a list refuses an option that
-  isn't UTF-8, so to carry on past such a mount, call `read_line` for each line.
+- An option needn't be UTF-8 either, since it can hold a folder's name. `List<Text>` refuses one that
+  isn't, and `List<List<u8>>` takes any bytes. Both are split, unescaped and written in the same way.
+- To look for one option, use a list. A whole column is unescaped, so there a comma inside a value
+  looks like one between options, and is written back as one.
 - To give a field a name of its own, write `Mount is mountinfo.Record { target as :mount_point }`. If
   the record has private fields, its line also needs `may read, build`.
 

@@ -7,7 +7,7 @@ import ./problem { Problem }
 import ./value { Value, is_word }
 
 pub trait Field: Owned {
-  else "A field can be an integer, an optional integer, Text, List<u8>, List<Text> or Bool."
+  else "A field can be an integer, an optional integer, Text, List<u8>, List<Text>, List<List<u8>> or Bool."
 
   can_hold(kind: Kind) -> Bool uses nothing
 

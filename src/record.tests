@@ -15,7 +15,8 @@ test "a field's type has to suit its column" {
     == "The column `shared` needs an optional integer type, such as Int?."
   expect refusal<Text?>("shared") == refusal<Int>("shared")
   expect refusal<List<Text>>("root") == "The column `root` needs Text or List<u8>."
-  expect refusal<Bool>("options") == "The column `options` needs List<Text>, Text or List<u8>."
+  expect refusal<Bool>("options")
+    == "The column `options` needs List<Text>, List<List<u8>>, Text or List<u8>."
   expect refusal<Int?>("unbindable") == "The column `unbindable` needs Bool."
 }
 
@@ -35,6 +36,7 @@ test "each type fits just the columns that README.md gives it" {
   expect columns_for<Text?>() == ""
 
   expect columns_for<List<u8>>() == columns_for<Text>()
+  expect columns_for<List<List<u8>>>() == columns_for<List<Text>>()
   expect columns_for<Label>() == columns_for<Text>()
   expect columns_for<Group>() == columns_for<Int>()
   expect columns_for<Group?>() == columns_for<Int?>()

@@ -15,7 +15,7 @@ pub spec fn is_word(word: [u8]) -> Bool {
 }
 
 pub trait Value: Owned reads, builds {
-  else "A field can be an integer, an optional integer, Text, List<u8>, List<Text> or Bool."
+  else "A field can be an integer, an optional integer, Text, List<u8>, List<Text>, List<List<u8>> or Bool."
 
   const kind: Kind
   const range: Range? = none  // A number has one. It's only used to word a refusal.
@@ -117,27 +117,73 @@ pub u8 is Item {
   fn read_list(word: [u8]) -> List<u8> { octal.unescape(word) }
 }
 
-// A `List<Text>` holds a column's options one by one.
-pub Text is Item {
+// One of a column's options. Its type only decides which bytes it can hold, so every list of
+// options is split, unescaped and written in the same way.
+pub trait Option: Owned {
+  spec can_be(bytes: [u8]) -> Bool
+
+  to_bytes(self) -> [u8]
+
+  from_bytes(take bytes: List<u8>) -> Self fails Problem
+    claim if succeeds { result.to_bytes() == old bytes }
+    claim if fails problem { problem is :not_utf8 and not Self.can_be(old bytes) }
+    claim every option: Self {
+      if option.to_bytes() == old bytes { succeeds and identical(result, option) }
+    }
+}
+
+pub Text is Option {
+  spec fn can_be(bytes: [u8]) -> Bool { bytes.utf8() is not none }
+  fn to_bytes(self) -> [u8] { @bytes }
+  fn from_bytes(take bytes: List<u8>) -> Text fails Problem {
+    bytes.into_text() else fail :not_utf8
+  }
+}
+
+pub List<T: Byte> is Option {
+  spec fn can_be(_bytes: [u8]) -> Bool { true }
+  fn to_bytes(self) -> [u8] { T.bytes_of(self) }
+  fn from_bytes(take bytes: List<u8>) -> List<T> { T.list_of(bytes) }
+}
+
+// Only u8 is one. A line can't be for `List<u8>` alone, so this keeps other lists from being
+// options.
+pub trait Byte: Owned {
+  bytes_of(list: [Self]) -> [u8]
+
+  list_of(take bytes: List<u8>) -> List<Self>
+    claim Self.bytes_of(result) == old bytes
+    claim every list: List<Self> {
+      if Self.bytes_of(list) == old bytes { identical(result, list) }
+    }
+}
+
+pub u8 is Byte {
+  fn bytes_of(list: [u8]) -> [u8] { list }
+  fn list_of(take bytes: List<u8>) -> List<u8> { bytes }
+}
+
+// A `List<Text>` or a `List<List<u8>>` holds a column's options one by one.
+every other Option is Item {
   list_kind = :options
 
-  spec fn list_word(items: [Text]) -> [u8] { pieces.joined(option_words(items), ',') }
+  spec fn list_word(items: [Self]) -> [u8] { pieces.joined(option_words(items), ',') }
 
-  fn write_list(items: [Text]) -> List<u8> {
+  fn write_list(items: [Self]) -> List<u8> {
     proof options_are_a_word(items)
-    pieces.join(items.map(item => write_bytes(item, reserved_in_option)), ',')
+    pieces.join(items.map(item => write_bytes(item.to_bytes(), reserved_in_option)), ',')
   }
 
-  fn read_list(word: [u8]) -> List<Text> fails Problem { read_options(word) }
+  fn read_list(word: [u8]) -> List<Self> fails Problem { read_options<Self>(word) }
 }
 
 const reserved_in_option = `,"`
 
-spec fn option_words(items: [Text]) -> [[u8]] {
-  items.map(item => word_of_bytes(item, reserved_in_option))
+spec fn option_words<T: Option>(items: [T]) -> [[u8]] {
+  items.map(item => word_of_bytes(item.to_bytes(), reserved_in_option))
 }
 
-proof fn options_are_a_word(items: [Text]) {
+proof fn options_are_a_word<T: Option>(items: [T]) {
   spec word = pieces.joined(option_words(items), ',')
 
   claim is_word(word) and not word.has('"') and pieces.pieces_of(word, ',') == option_words(items)
@@ -149,45 +195,45 @@ proof fn options_are_a_word(items: [Text]) {
   pieces.has_no_other_byte(option_words(items), ',', '"')
 }
 
-pub spec fn has_options(word: [u8], texts: [Text]) -> Bool {
+pub spec fn has_options<T: Option>(word: [u8], items: [T]) -> Bool {
   opaque
 
   any words: [[u8]] {
-    options.is_split(word, words) and are_unescaped(texts, words)
+    options.is_split(word, words) and are_unescaped(items, words)
   }
 }
 
-spec fn are_unescaped(texts: [Text], words: [[u8]]) -> Bool {
-  texts.size == words.size
-    and every at in 0..words.size { texts[at].bytes == octal.unescaped(words[at]) }
+spec fn are_unescaped<T: Option>(items: [T], words: [[u8]]) -> Bool {
+  items.size == words.size
+    and every at in 0..words.size { items[at].to_bytes() == octal.unescaped(words[at]) }
 }
 
-fn read_options(word: [u8]) -> List<Text> fails Problem {
+fn read_options<T: Option>(word: [u8]) -> List<T> fails Problem {
   claim if succeeds { has_options(word, result) }
-  claim every items: List<Text> {
-    if pieces.joined(option_words(items), ',') == word { succeeds and result == items }
+  claim every items: List<T> {
+    if pieces.joined(option_words(items), ',') == word { succeeds and identical(result, items) }
   }
 
   claim if fails problem {
     problem is :not_utf8
-      and any option in options.split(word) { octal.unescaped(option).utf8() is none }
+      and any option in options.split(word) { not T.can_be(octal.unescaped(option)) }
   }
 
   words = options.split(word)
-  prove every items: List<Text> {
+  prove every items: List<T> {
     if pieces.joined(option_words(items), ',') == word { words == option_words(items) }
   } by {
     options_are_a_word(items)
   }
 
-  var found = List<Text>()
+  var found = List<T>()
   for at, option in words {
     invariant are_unescaped(found, words[..at])
-    invariant every items: List<Text> {
-      if words == option_words(items) { found == items[..at] }
+    invariant every items: List<T> {
+      if words == option_words(items) { identical(found, items[..at]) }
     }
 
-    found.push(read_text(option))
+    found.push(T.from_bytes(octal.unescape(option)))
   }
 
   found

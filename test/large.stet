@@ -2,7 +2,13 @@
 
 import mountinfo
 
-data Mount { mount_id: Int, mount_point: Text, shared: Int?, super_options: List<Text> }
+data Mount {
+  mount_id: Int,
+  mount_point: Text,
+  options: List<List<u8>>,
+  shared: Int?,
+  super_options: List<Text>,
+}
 
 const default_mount_max = 100_000
 
@@ -14,6 +20,7 @@ fn main() -> u8 {
   many = List.filled_by(default_mount_max, id => Mount {
     mount_id: id,
     mount_point: "/var/lib/containers/my pod\t{id}/merged",
+    options: ["ro".bytes, concat(["id={id},", [0xe9]])],
     shared: if id % 2 == 0 { id } else { none },
     super_options: ["rw", "lowerdir=/layers/{id},old"],
   })
@@ -21,6 +28,7 @@ fn main() -> u8 {
   huge = Mount {
     mount_id: 1,
     mount_point: "/ \\\n".repeat(1_000_000),
+    options: List.filled(1_000_000, concat(["a=\"b,", [0xe9]])),
     shared: none,
     super_options: List.filled(1_000_000, "a=\"b,c\""),
   }

@@ -35,6 +35,8 @@ refused 'data Mount { target: Text }' "\`target\` isn't a column."
 refused 'data Mount { major: Text }' 'The column `major` needs an integer type.'
 refused 'data Mount { shared: Int }' 'The column `shared` needs an optional integer type'
 refused 'data Mount { major: F64 }' 'A field can be an integer, an optional integer, Text,'
+refused 'data Mount { mount_point: List<List<u8>> }' 'The column `mount_point` needs Text or List<u8>.'
+refused 'data Mount { options: List<List<Text>> }' 'List<Text>, List<List<u8>> or Bool.'
 refused 'type Mount { root: Text }' "\`Mount\` doesn't meet the trait"
 
 refused 'data Mount { root: Text, path: Text }
