@@ -74,8 +74,9 @@ Name each field after its column, in any order. A wrong name or type stops your 
   of its own line.
 - A text that's read is its own column with the escapes undone, even ones that `write_line` wouldn't
   make, such as the kernel's `\043`.
-- A list of options is split at each comma that isn't escaped, and nowhere else. Only a comma between
-  the quotes of an SELinux label can be passed over.
+- A list of options, of either type, is split at each comma that isn't escaped, and nowhere else. Only
+  a comma between the quotes of an SELinux label can be passed over.
+- A plain `List<List<u8>>` refuses no options. Where a `List<Text>` reads them too, both hold the same.
 - The tags that are read are exactly those between the sixth word and the first lone dash. Two lines
   that both read, and differ only past that dash, have the same tags.
 - A number that's read is exactly the one in the line, so one that doesn't fit its field is refused.

@@ -10,7 +10,7 @@ import ./src/line { cell_of, dash_of, is_at_fault, is_well_formed, tags_of }
 import ./src/octal
 import ./src/options
 import ./src/record
-import ./src/value { has_options }
+import ./src/value { has_options, read_options }
 
 part proofs/refusals
 
@@ -153,6 +153,7 @@ pub proof fn more_may_be_escaped(line: [u8], source: [u8], also_escaped: [u8]) {
 }
 
 pub data Options { options: List<Text>, super_options: List<Text> }
+pub data ByteOptions { options: List<List<u8>>, super_options: List<List<u8>> }
 
 // No escape or quote can forge an option or hide one.
 pub proof fn options_end_at_commas(line: [u8]) {
@@ -161,6 +162,43 @@ pub proof fn options_end_at_commas(line: [u8]) {
       and has_options(word, mount.options)
       and cell_of(bare(line), :super_options) is some(super_word)
       and has_options(super_word, mount.super_options)
+  }
+
+  claim if read_line<ByteOptions>(line) returns mount {
+    cell_of(bare(line), :options) is some(word)
+      and has_options(word, mount.options)
+      and cell_of(bare(line), :super_options) is some(super_word)
+      and has_options(super_word, mount.super_options)
+  }
+}
+
+pub proof fn options_read_back(texts: Options, bytes: ByteOptions) {
+  claim read_line<Options>(write_line(texts)) == texts
+  claim read_line<ByteOptions>(write_line(bytes)) == bytes
+}
+
+// No option can get a line refused, so none can stop a table from being read.
+pub proof fn options_may_be_any_bytes(line: [u8]) {
+  claim (read_line<ByteOptions>(line) succeeds) == is_well_formed(bare(line))
+}
+
+spec fn are_same(texts: [Text], bytes: [List<u8>]) -> Bool {
+  texts.size == bytes.size and every at in 0..texts.size { texts[at].bytes == bytes[at] }
+}
+
+// A line has the same options whichever type they're read as, SELinux labels included.
+pub proof fn both_types_agree(line: [u8]) {
+  claim if read_line<Options>(line) returns texts and read_line<ByteOptions>(line) returns bytes {
+    are_same(texts.options, bytes.options) and are_same(texts.super_options, bytes.super_options)
+  }
+
+  lists_agree(cell_of(bare(line), :options) else [])
+  lists_agree(cell_of(bare(line), :super_options) else [])
+}
+
+proof fn lists_agree(word: [u8]) {
+  claim if read_options<Text>(word) returns texts and read_options<List<u8>>(word) returns bytes {
+    are_same(texts, bytes)
   }
 }
 

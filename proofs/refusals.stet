@@ -101,12 +101,13 @@ spec fn breaks_partials_rule(line: [u8], problem: Problem) -> Bool {
 }
 
 // No text or record can crash or hang a call, or the printing of its error.
-pub fn make_every_call(text: [u8], wholes: [Whole], partials: [Partial]) {
+pub fn make_every_call(text: [u8], wholes: [Whole], partials: [Partial], lists: [ByteOptions]) {
   claim never panics
   claim terminates
 
   make_calls(text, wholes)
   make_calls(text, partials)
+  make_calls(text, lists)
 }
 
 // Each call is made whatever became of the others, so that the claims cover all of its inputs.

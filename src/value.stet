@@ -208,8 +208,11 @@ spec fn are_unescaped<T: Option>(items: [T], words: [[u8]]) -> Bool {
     and every at in 0..words.size { items[at].to_bytes() == octal.unescaped(words[at]) }
 }
 
-fn read_options<T: Option>(word: [u8]) -> List<T> fails Problem {
-  claim if succeeds { has_options(word, result) }
+pub fn read_options<T: Option>(word: [u8]) -> List<T> fails Problem {
+  claim if succeeds {
+    has_options(word, result) and are_unescaped(result, options.split(word))
+  }
+
   claim every items: List<T> {
     if pieces.joined(option_words(items), ',') == word { succeeds and identical(result, items) }
   }
