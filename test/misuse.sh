@@ -39,6 +39,13 @@ refused 'data Mount { mount_point: List<List<u8>> }' 'The column `mount_point` n
 refused 'data Mount { options: List<List<Text>> }' 'List<Text>, List<List<u8>> or Bool.'
 refused 'type Mount { root: Text }' "\`Mount\` doesn't meet the trait"
 
+# One value can't tell a comma inside an option from one between two.
+lists='needs List<Text> or List<List<u8>>.'
+refused 'data Mount { options: Text }' "The column \`options\` $lists"
+refused 'data Mount { super_options: List<u8> }' "The column \`super_options\` $lists"
+refused 'data Mount { flags: Text }
+Mount is mountinfo.Record { flags as :options }' "The column \`options\` $lists"
+
 refused 'data Mount { root: Text, path: Text }
 Mount is mountinfo.Record { path as :root }' 'Two fields hold the column `root`.'
 
