@@ -12,7 +12,7 @@ import ./src/options
 import ./src/record
 import ./src/value { has_options, read_options }
 
-part proofs/refusals
+part proofs/copies, proofs/refusals
 
 pub type Id = Int where 1 <= it <= 999_999
 pub type Major = u16 where it <= 4095

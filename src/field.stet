@@ -4,7 +4,7 @@
 import type_parts { Optional }
 import ./column { Kind }
 import ./problem { Problem }
-import ./value { Value, is_word }
+import ./value { Value, is_copy_of, is_word }
 
 pub trait Field: Owned {
   else "A field can be an integer, an optional integer, Text, List<u8>, List<Text>, List<List<u8>> or Bool."
@@ -20,6 +20,10 @@ pub trait Field: Owned {
   from_cell(cell: [u8]?) -> Self fails Problem
     claim every field: Self {
       if field.cell() == cell { succeeds and identical(result, field) }
+    }
+    // Whatever type may hold options, writing what it read neither adds an option nor loses one.
+    claim if succeeds and Self.can_hold(:options) and cell is some(word) {
+      result.cell() is some(written) and is_copy_of(written, word)
     }
 }
 

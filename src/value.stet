@@ -203,6 +203,18 @@ pub spec fn has_options<T: Option>(word: [u8], items: [T]) -> Bool {
   }
 }
 
+// Even a reader that splits `written` at every comma finds just the options that `word` has.
+pub spec fn is_copy_of(written: [u8], word: [u8]) -> Bool {
+  opaque
+
+  copies = pieces.pieces_of(written, ',')
+  any words: [[u8]] {
+    options.is_split(word, words)
+      and copies.size == words.size
+      and every at in 0..words.size { octal.unescaped(copies[at]) == octal.unescaped(words[at]) }
+  }
+}
+
 spec fn are_unescaped<T: Option>(items: [T], words: [[u8]]) -> Bool {
   items.size == words.size
     and every at in 0..words.size { items[at].to_bytes() == octal.unescaped(words[at]) }
@@ -211,6 +223,10 @@ spec fn are_unescaped<T: Option>(items: [T], words: [[u8]]) -> Bool {
 pub fn read_options<T: Option>(word: [u8]) -> List<T> fails Problem {
   claim if succeeds {
     has_options(word, result) and are_unescaped(result, options.split(word))
+  }
+
+  claim if succeeds { is_copy_of(pieces.joined(option_words(result), ','), word) } by {
+    options_are_a_word(result)
   }
 
   claim every items: List<T> {

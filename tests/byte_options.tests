@@ -83,3 +83,26 @@ test "a `where` counts the real options" {
 
   expect read_line<Short>(line_with(`rw,a\054b`)).super_options == ["rw".bytes, "a,b".bytes]
 }
+
+// With so few pieces, a column often has an escaped comma in or beside a label.
+table Piece     | text: Str {
+  comma         | ","
+  escaped_comma | `\054`
+  backslash     | `\`
+  its_escape    | `\134`
+  digits        | "054"
+  label         | `context="`
+  quote         | `"`
+  accent        | `\351`
+  space         | " "
+}
+
+test "an escaped comma is as harmless as a letter, in a line and in its copy" (
+  pieces: List<Piece>,
+) {
+  column = pieces.map(piece => piece.text).join("")
+  expected = options_in(column.replace(`\054`, "Z")).map(option => option.replace("Z", ","))
+  mount = read_line<Bytes>(line_with(column))
+  expect mount.super_options == expected
+  expect read_line<Bytes>(write_line(mount)).super_options == expected
+}
