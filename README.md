@@ -41,7 +41,7 @@ Name each field after its column, in any order. A wrong name or type stops your 
 |-|-|-|
 | `mount_id`, `parent_id`, `major`, `minor` | `Int`, `u8` to `u64`, or `i8` to `i32` | `0` |
 | `root`, `mount_point`, `fs_type`, `source` | `Text` or `List<u8>` | `none` |
-| `options`, `super_options` | `List<Text>` or `List<List<u8>>`, or `Text` or `List<u8>` for the whole column | `none` |
+| `options`, `super_options` | `List<Text>` or `List<List<u8>>` | `none` |
 | `shared`, `master`, `propagate_from` | An optional integer, such as `Int?` | Left out |
 | `unbindable` | `Bool` | Left out |
 
@@ -52,8 +52,8 @@ Name each field after its column, in any order. A wrong name or type stops your 
   `Console.line`, as the demo does.
 - An option needn't be UTF-8 either, since it can hold a folder's name. `List<Text>` refuses one that
   isn't, and `List<List<u8>>` takes any bytes. Both are split, unescaped and written in the same way.
-- To look for one option, use a list. A whole column is unescaped, so there a comma inside a value
-  looks like one between options, and is written back as one.
+- Options can't be read as one value, where a comma inside an option would look like one between two.
+  If you want one text to show, join the list.
 - To give a field a name of its own, write `Mount is mountinfo.Record { target as :mount_point }`. If
   the record has private fields, its line also needs `may read, build`.
 
@@ -77,6 +77,8 @@ Name each field after its column, in any order. A wrong name or type stops your 
 - A list of options, of either type, is split at each comma that isn't escaped, and nowhere else. Only
   a comma between the quotes of an SELinux label can be passed over.
 - A plain `List<List<u8>>` refuses no options. Where a `List<Text>` reads them too, both hold the same.
+- A line that's read and then written has just the options that it had, in each column of options that
+  the record holds.
 - The tags that are read are exactly those between the sixth word and the first lone dash. Two lines
   that both read, and differ only past that dash, have the same tags.
 - A number that's read is exactly the one in the line, so one that doesn't fit its field is refused.

@@ -9,8 +9,9 @@ import ./src/column { Column, tag_columns }
 import ./src/line { cell_of, dash_of, is_at_fault, is_well_formed, tags_of }
 import ./src/octal
 import ./src/options
+import ./src/pieces
 import ./src/record
-import ./src/value { has_options, read_options }
+import ./src/value { has_options, option_words, options_are_a_word, read_options }
 
 part proofs/copies, proofs/refusals
 
@@ -32,7 +33,7 @@ pub data Whole {
   unbindable: Bool,
   fs_type: Text,
   source: Text,
-  super_options: List<u8>,
+  super_options: List<List<u8>>,
 }
 
 pub data Partial { target: Text, master: i8?, minor: i16, id: i32 } where id != minor
@@ -85,7 +86,10 @@ spec fn has_paths(line: [u8], whole: Whole) -> Bool {
 pub proof fn paths_are_escaped(whole: Whole) {
   claim if write_line(whole) returns line { has_paths(line, whole) }
 
-  if write_line(whole) returns line { paths_are_spelled(line, whole) }
+  if write_line(whole) returns line {
+    paths_are_spelled(line, whole)
+    three_words_follow_the_dash(line, whole)
+  }
 }
 
 proof fn paths_are_spelled(line: [u8], whole: Whole) {
@@ -95,7 +99,15 @@ proof fn paths_are_spelled(line: [u8], whole: Whole) {
   claim cell_of(line, :mount_point) == escaped_path(whole.mount_point)
   claim cell_of(line, :fs_type) == escaped_path(whole.fs_type)
   claim cell_of(line, :source) == escaped_path(whole.source)
+}
+
+proof fn three_words_follow_the_dash(line: [u8], whole: Whole) {
+  require record.spells(line, whole)
+
   claim dash_of(line) == line.parts(' ').size - 4
+
+  options_are_a_word(whole.super_options)
+  prove cell_of(line, :super_options) is some(word) and not word.has(' ')
 }
 
 spec fn bare(line: [u8]) -> [u8] { line.strip_suffix("\n") else line }
@@ -134,7 +146,6 @@ pub proof fn texts_are_unescaped(line: [u8]) {
       and text_in(line, :mount_point) == whole.mount_point.bytes
       and text_in(line, :fs_type) == whole.fs_type.bytes
       and text_in(line, :source) == whole.source.bytes
-      and text_in(line, :super_options) == whole.super_options
   }
 
   claim if read_line<Partial>(line) returns partial {

@@ -7,4 +7,36 @@ pub proof fn copies_keep_options(line: [u8]) {
   claim if read_line<Whole>(line) returns whole and write_line(whole) returns written {
     read_line<ByteOptions>(written) == read_line<ByteOptions>(line)
   }
+
+  whole_has_the_options(line)
+  options_may_be_any_bytes(line)
+  if read_line<Whole>(line) returns whole
+      and write_line(whole) returns written
+      and read_line<ByteOptions>(line) returns bytes {
+    spelled_options_are_read(written, whole, bytes)
+  }
+}
+
+proof fn spelled_options_are_read(line: [u8], whole: Whole, bytes: ByteOptions) {
+  require record.spells(line, whole)
+  require are_same(whole.options, bytes.options), whole.super_options == bytes.super_options
+
+  claim read_line<ByteOptions>(line) == bytes
+
+  options_may_be_any_bytes(line)
+  prove bare(line) == line
+  prove option_words(whole.options) == option_words(bytes.options)
+  prove cell_of(line, :options) == pieces.joined(option_words(bytes.options), ',')
+  prove cell_of(line, :super_options) == pieces.joined(option_words(bytes.super_options), ',')
+}
+
+proof fn whole_has_the_options(line: [u8]) {
+  claim if read_line<Whole>(line) returns whole {
+    is_well_formed(bare(line))
+      and if read_line<ByteOptions>(line) returns bytes {
+        are_same(whole.options, bytes.options) and whole.super_options == bytes.super_options
+      }
+  }
+
+  lists_agree(cell_of(bare(line), :options) else [])
 }

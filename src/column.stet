@@ -7,7 +7,7 @@
 pub table Kind | types: Str {
   number       | "an integer type"
   text         | "Text or List<u8>"
-  options      | "List<Text>, List<List<u8>>, Text or List<u8>"
+  options      | "List<Text> or List<List<u8>>"
   tag          | "an optional integer type, such as Int?"
   flag         | "Bool"
 }

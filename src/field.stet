@@ -50,9 +50,7 @@ pub Bool is Field {
 }
 
 every other Value is Field {
-  fn can_hold(kind: Kind) -> Bool {
-    kind == Self.kind or (kind == :options and Self.kind == :text)
-  }
+  fn can_hold(kind: Kind) -> Bool { kind == Self.kind }
 
   spec fn cell(self) -> [u8]? { @word() }
   fn to_cell(self) -> List<u8>? { @to_word() }

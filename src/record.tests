@@ -15,8 +15,7 @@ test "a field's type has to suit its column" {
     == "The column `shared` needs an optional integer type, such as Int?."
   expect refusal<Text?>("shared") == refusal<Int>("shared")
   expect refusal<List<Text>>("root") == "The column `root` needs Text or List<u8>."
-  expect refusal<Bool>("options")
-    == "The column `options` needs List<Text>, List<List<u8>>, Text or List<u8>."
+  expect refusal<Bool>("options") == "The column `options` needs List<Text> or List<List<u8>>."
   expect refusal<Int?>("unbindable") == "The column `unbindable` needs Bool."
 }
 
@@ -30,7 +29,7 @@ type Label = distinct Text
 test "each type fits just the columns that README.md gives it" {
   expect columns_for<Int>() == "mount_id parent_id major minor"
   expect columns_for<Int?>() == "shared master propagate_from"
-  expect columns_for<Text>() == "root mount_point options fs_type source super_options"
+  expect columns_for<Text>() == "root mount_point fs_type source"
   expect columns_for<List<Text>>() == "options super_options"
   expect columns_for<Bool>() == "unbindable"
   expect columns_for<Text?>() == ""

@@ -179,11 +179,11 @@ every other Option is Item {
 
 const reserved_in_option = `,"`
 
-spec fn option_words<T: Option>(items: [T]) -> [[u8]] {
+pub spec fn option_words<T: Option>(items: [T]) -> [[u8]] {
   items.map(item => word_of_bytes(item.to_bytes(), reserved_in_option))
 }
 
-proof fn options_are_a_word<T: Option>(items: [T]) {
+pub proof fn options_are_a_word<T: Option>(items: [T]) {
   spec word = pieces.joined(option_words(items), ',')
 
   claim is_word(word) and not word.has('"') and pieces.pieces_of(word, ',') == option_words(items)

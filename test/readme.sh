@@ -22,8 +22,9 @@ cat >> src/main.stet <<'STET'
 pub type Group = MountId where it >= 10
 pub type Parent = distinct u8
 pub type Options = List<Text> where it.size <= 8
+pub type ByteOptions = List<List<u8>> where it.size <= 8
 
-pub data Ranged { parent_id: Parent, shared: Group?, options: Options, super_options: Text }
+pub data Ranged { parent_id: Parent, shared: Group?, options: Options, super_options: ByteOptions }
 pub data Child { mount_id: Int, parent_id: Int } where mount_id != parent_id, parent_id <= 99
 pub type Private { id: u8, target: List<u8> }
 

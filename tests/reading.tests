@@ -10,14 +10,14 @@ data Mount {
   minor: u32,
   root: List<u8>,
   mount_point: Text,
-  options: Text,
+  options: List<Text>,
   shared: Int?,
   master: u32?,
   propagate_from: u8?,
   unbindable: Bool,
   fs_type: Text,
   source: Text,
-  super_options: Text,
+  super_options: List<Text>,
 }
 
 test "every column is read, with or without a newline" {
@@ -28,14 +28,14 @@ test "every column is read, with or without a newline" {
     minor: 0,
     root: "/mnt1".bytes,
     mount_point: "/mnt2",
-    options: "rw,noatime",
+    options: ["rw", "noatime"],
     shared: none,
     master: 1,
     propagate_from: none,
     unbindable: false,
     fs_type: "ext3",
     source: "/dev/root",
-    super_options: "rw,errors=continue",
+    super_options: ["rw", "errors=continue"],
   }
 }
 

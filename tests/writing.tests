@@ -9,14 +9,14 @@ data Mount {
   minor: u64,
   root: List<u8>,
   mount_point: Text,
-  options: Text,
+  options: List<Text>,
   shared: Id?,
   master: i8?,
   propagate_from: u32?,
   unbindable: Bool,
   fs_type: Text,
   source: Text,
-  super_options: List<u8>,
+  super_options: List<List<u8>>,
 }
 
 data Few { source: Text, master: Int?, mount_point: Text }
