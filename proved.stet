@@ -11,7 +11,7 @@ import ./src/octal
 import ./src/options
 import ./src/pieces
 import ./src/record
-import ./src/value { has_options, option_words, options_are_a_word, read_options }
+import ./src/value { Option, has_options, option_words, options_are_a_word, read_options }
 
 part proofs/copies, proofs/refusals
 
@@ -181,6 +181,11 @@ pub proof fn options_end_at_commas(line: [u8]) {
       and cell_of(bare(line), :super_options) is some(super_word)
       and has_options(super_word, mount.super_options)
   }
+}
+
+// `has_options` sees an option through `to_bytes`, as the code does, so a slip there would hide.
+pub proof fn options_are_their_bytes(text: Text, bytes: List<u8>) {
+  claim Option.to_bytes<Text>(text) == text.bytes and Option.to_bytes<List<u8>>(bytes) == bytes
 }
 
 pub proof fn options_read_back(texts: Options, bytes: ByteOptions) {

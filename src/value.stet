@@ -146,8 +146,8 @@ pub List<T: Byte> is Option {
   fn from_bytes(take bytes: List<u8>) -> List<T> { T.list_of(bytes) }
 }
 
-// Only u8 is one. A line can't be for `List<u8>` alone, so this keeps other lists from being
-// options.
+// Only u8 is one. Stet can't give a trait to `List<u8>` alone, so this is what keeps other lists
+// from being options.
 pub trait Byte: Owned {
   bytes_of(list: [Self]) -> [u8]
 
