@@ -1,5 +1,5 @@
 // Reads and writes the lines of /proc/PID/mountinfo, as any record whose fields are named after
-// columns.
+// columns, and says how those mounts cover one another.
 
 pub module
 
@@ -8,6 +8,9 @@ must only panic explicitly
 
 import printf
 import ./src/column
+import ./src/layout { Layout }
+import ./src/links
+import ./src/path
 import ./src/pieces
 import ./src/problem
 import ./src/record
@@ -18,8 +21,10 @@ pub trait Record = record.Record
 
 pub type Column = column.Column
 pub type Kind = column.Kind
+pub type PathProblem = path.PathProblem
 pub type Problem = problem.Problem
 pub type Range = problem.Range
+pub type TreeProblem = links.TreeProblem
 
 pub data ReadError {
   line_number: Int,  // This counts from 1.
@@ -118,4 +123,28 @@ pub fn write_table<R: Record>(mounts: [R]) -> List<u8> {
   lines.push([])
   proof pieces.splits_back(lines, '\n')
   lines.join("\n")
+}
+
+pub data TreeError {
+  line_number: Int,  // This is the record's place in the list, counting from 1.
+  field: Text,
+  problem: TreeProblem,
+}
+
+TreeError is Shown {
+  fn text(self) -> Text { "line {@line_number}: {@field} {@problem}" }
+}
+
+// A list of records, and how their mounts cover one another.
+pub type Tree<R: Record> { mounts: List<R>, layout: Layout }
+
+// The record needs fields for `mount_id`, `parent_id` and `mount_point`. A list that isn't a tree
+// is refused, since a table that changed while it was read would give a dangerous plan.
+pub fn make_tree<R: Record>(take mounts: List<R>) -> Tree<R> fails TreeError {
+  layout = Layout(mounts.map(mount => record.entry(mount))) catch flaw {
+    field = record.field_name<R>(links.column_of(flaw.problem))
+    fail TreeError { line_number: flaw.at + 1, field, problem: flaw.problem }
+  }
+
+  Tree { mounts, layout }
 }

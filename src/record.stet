@@ -1,10 +1,13 @@
 // Walks a caller's record, and pairs each of its fields with a column.
 
+import arrays
 import type_parts { Refused, Unmet }
 import ./cells { Cells }
 import ./column { Column }
 import ./field { Field }
 import ./line { Fault, Line, cell_of, is_at_fault, is_well_formed }
+import ./links { Entry }
+import ./octal
 import ./problem { Problem }
 import ./rules
 
@@ -151,4 +154,28 @@ pub fn write<R: Record>(record: R) -> List<u8> {
 // Returns the column's own name if no field holds it.
 pub fn field_name<R: Record>(column: Column) -> Text {
   R.bindings.first_where(binding => binding.column == column)?.field else column.name
+}
+
+// This is worked out as the caller's program is built, and only if that makes a tree.
+const tree_columns<R: Record>: [Column; 3] = needed_by_tree(R.bindings)
+
+fn needed_by_tree(bound: [Binding]) -> [Column; 3] fails Refused {
+  needed: [Column; 3] = [:mount_id, :parent_id, :mount_point]
+  for column in needed {
+    if not bound.any(binding => binding.column == column) {
+      fail Refused { message: "A tree needs a field for the column `{column.name}`." }
+    }
+  }
+
+  needed
+}
+
+// A cell spells a number in just one way, whatever its type, so ids can be compared by their cells.
+pub fn entry<R: Record>(record: R) -> Entry {
+  written = record.to_cells()
+  [id, parent_id, point] = arrays.map(tree_columns<R>, column => {
+    written[Int(column)] else panic("only a tag's field can have no cell")
+  })
+
+  Entry { id, parent_id, mount_point: octal.unescape(point) }
 }

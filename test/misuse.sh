@@ -51,3 +51,22 @@ Mount is mountinfo.Record { path as :root }' 'Two fields hold the column `root`.
 
 refused 'data Mount { root: Text, label: Text = "" }
 Mount is mountinfo.Record { skip label }' "\`label\` can't be skipped"
+
+# A tree needs three columns, though reading and writing don't.
+lacks() {
+  build "data Mount { $1 }" 'write_table(mountinfo.read_table<Mount>(""))' || { cat said; exit 1; }
+  if build "data Mount { $1 }" 'make_tree<Mount>([])' \
+    || ! grep -qF "A tree needs a field for the column \`$2\`." said
+  then
+    echo "Expected a tree to need $2, with: $1"
+    cat said
+    exit 1
+  fi
+}
+
+build 'data Mount { mount_id: Int, parent_id: Int, mount_point: Text }' 'make_tree<Mount>([])' \
+  || { cat said; exit 1; }
+
+lacks 'mount_id: Int, mount_point: Text' parent_id
+lacks 'parent_id: Int, mount_point: Text' mount_id
+lacks 'mount_id: Int, parent_id: Int, root: Text' mount_point
