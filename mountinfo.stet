@@ -10,7 +10,7 @@ import printf
 import ./src/column
 import ./src/layout { Layout }
 import ./src/links
-import ./src/path
+import ./src/path { Names }
 import ./src/pieces
 import ./src/problem
 import ./src/record
@@ -135,6 +135,14 @@ TreeError is Shown {
   fn text(self) -> Text { "line {@line_number}: {@field} {@problem}" }
 }
 
+pub data PathError { path: List<u8>, problem: PathProblem }
+
+PathError is Shown {
+  fn text(self) -> Text {
+    "the path {@problem}: {printf.replace_control_chars(@path.utf8_lossy())}"
+  }
+}
+
 // A list of records, and how their mounts cover one another.
 pub type Tree<R: Record> { mounts: List<R>, layout: Layout }
 
@@ -147,4 +155,16 @@ pub fn make_tree<R: Record>(take mounts: List<R>) -> Tree<R> fails TreeError {
   }
 
   Tree { mounts, layout }
+}
+
+// Returns the mount that the kernel would reach by this path, which is text or bytes.
+pub fn Tree.holder<R: Record + Copy>(self, path: [u8]) -> R? fails PathError {
+  @mounts[try @layout.holder(names_in(path))]
+}
+
+// Returns the mounts that don't hold their own mount point, in list order.
+pub fn Tree.hidden<R: Record + Copy>(self) -> List<R> { @layout.hidden().map(at => @mounts[at]) }
+
+fn names_in(given: [u8]) -> Names fails PathError {
+  path.split(given) catch problem { fail PathError { path: given, problem } }
 }

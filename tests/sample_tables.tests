@@ -17,6 +17,8 @@ pub fn table_of(rows: [Str]) -> Text {
 
 pub fn tree_of(rows: [Str]) -> Tree<Mount> { make_tree(read_table<Mount>(table_of(rows))) }
 
+pub fn ids_of(mounts: [Mount]) -> List<Int> { mounts.map(mount => mount.mount_id) }
+
 pub const host: [Str] = [
   "26 32 /proc",
   "28 32 /dev",
@@ -28,6 +30,8 @@ pub const host: [Str] = [
   `42 41 /mnt/my\040disk/new`,
   `43 32 /mnt/my\040disk2`,
 ]
+
+pub const buried_root: List<Str> = host + ["50 32 /", "51 50 /proc"]
 
 pub const chroot: [Str] = ["7 5 /proc", "8 5 /dev", "9 5 /dev"]
 
