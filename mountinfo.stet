@@ -163,7 +163,23 @@ pub fn Tree.holder<R: Record + Copy>(self, path: [u8]) -> R? fails PathError {
 }
 
 // Returns the mounts that don't hold their own mount point, in list order.
-pub fn Tree.hidden<R: Record + Copy>(self) -> List<R> { @layout.hidden().map(at => @mounts[at]) }
+pub fn Tree.hidden<R: Record + Copy>(self) -> List<R> { @records(@layout.hidden()) }
+
+// Each mount on or below the folder is in one of these lists.
+pub data Plan<R: Record> {
+  steps: List<R>,  // Unmount these in order, each by its mount point.
+  // These are on `/`, or their mount point won't lead to them. They're in list order.
+  left: List<R>,
+}
+
+pub fn Tree.unmount_plan<R: Record + Copy>(self, folder: [u8]) -> Plan<R> fails PathError {
+  plan = @layout.plan(names_in(folder))
+  Plan { steps: @records(plan.steps), left: @records(plan.left) }
+}
+
+fn Tree.records<R: Record + Copy>(self, positions: [Int]) -> List<R> {
+  positions.map(at => @mounts[at])
+}
 
 fn names_in(given: [u8]) -> Names fails PathError {
   path.split(given) catch problem { fail PathError { path: given, problem } }

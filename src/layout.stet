@@ -10,6 +10,7 @@ import ./turns { Turns }
 pub type Layout {
   mounts: List<Mount>,
   turns: Turns,
+  is_open: List<Bool>,
   holders: PathMap,  // This has the mounts that aren't hidden, by mount point.
 }
 
@@ -24,7 +25,7 @@ pub fn Layout.new(entries: [Entry]) -> Layout fails Flaw {
 
   is_open = find_open(mounts, in_turn)
   holders = find_holders(mounts, in_turn, is_open)
-  Layout { mounts, turns: in_turn, holders }
+  Layout { mounts, turns: in_turn, is_open, holders }
 }
 
 // A mount is open if the walk may take it and all of its ancestors, when nothing covers them.
@@ -55,5 +56,28 @@ fn find_holders(mounts: [Mount], in_turn: Turns, is_open: [Bool]) -> PathMap {
 pub fn Layout.holder(self, path: [List<u8>]) -> Int? { @holders.nearest(path) }
 
 pub fn Layout.hidden(self) -> List<Int> {
-  List.filled_by(@mounts.size, at => at).filter(at => @holder(@mounts[at].point) != at)
+  @positions().filter(at => @holder(@mounts[at].point) != at)
 }
+
+pub data Plan { steps: List<Int>, left: List<Int> }
+
+pub fn Layout.plan(self, folder: [List<u8>]) -> Plan {
+  // What holds the folder above is never unmounted, so it goes on covering every later turn.
+  base = if folder.is_empty() { none } else { @holder(folder[..folder.size - 1]) }
+  end = if base is some(at) { @turns.turn_of[at] } else { @mounts.size }
+
+  Plan {
+    steps: @turns.order.filter(at => @is_inside(at, folder) and @can_go(at, end)),
+    left: @positions().filter(at => @is_inside(at, folder) and not @can_go(at, end)),
+  }
+}
+
+fn Layout.is_inside(self, at: Int, folder: [List<u8>]) -> Bool {
+  @mounts[at].point.starts_with(folder)
+}
+
+fn Layout.can_go(self, at: Int, end: Int) -> Bool {
+  @is_open[at] and @turns.turn_of[at] < end and not @mounts[at].point.is_empty()
+}
+
+fn Layout.positions(self) -> List<Int> { List.filled_by(@mounts.size, at => at) }
