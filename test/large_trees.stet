@@ -1,0 +1,87 @@
+// Asks all three questions of trees with as many mounts as Linux allows by default, and of one with
+// huge paths. Work that grew with the square of either would take minutes.
+
+import mountinfo
+
+data Mount { mount_id: Int, parent_id: Int, mount_point: Text }
+
+const default_mount_max = 100_000
+
+// Mount 1 is on `/`, and the others are made by `mount_for`.
+fn tree_of(mount_for: fn(Int) -> Mount) -> mountinfo.Tree<Mount> {
+  root = Mount { mount_id: 1, parent_id: 0, mount_point: "/" }
+  mounts = List.filled_by(default_mount_max, at => if at == 0 { root } else { mount_for(at + 1) })
+  mountinfo.make_tree(mountinfo.read_table<Mount>(mountinfo.write_table(mounts)))
+}
+
+fn ids_of(mounts: [Mount]) -> List<Int> { mounts.map(mount => mount.mount_id) }
+fn ids_up_to(last: Size) -> List<Int> { List.filled_by(last - 1, at => at + 2) }
+
+fn goes_from_last_to_second(tree: mountinfo.Tree<Mount>) -> Bool {
+  plan = tree.unmount_plan("/m")
+  ids_of(plan.steps) == ids_up_to(default_mount_max).reversed() and plan.left.is_empty()
+}
+
+fn stacked() -> Bool {
+  tree = tree_of(id => Mount { mount_id: id, parent_id: id - 1, mount_point: "/m" })
+  ids_up_to(default_mount_max).all(_ => tree.holder("/m/x")?.mount_id == default_mount_max)
+    and ids_of(tree.hidden()) == ids_up_to(default_mount_max - 1)
+    and goes_from_last_to_second(tree)
+}
+
+fn side_by_side() -> Bool {
+  tree = tree_of(id => Mount { mount_id: id, parent_id: 1, mount_point: "/m/{id}" })
+  ids_up_to(default_mount_max).all(id => tree.holder("/m/{id}/x")?.mount_id == id)
+    and tree.hidden().is_empty()
+    and goes_from_last_to_second(tree)
+}
+
+fn siblings_on_one_point() -> Bool {
+  tree = tree_of(id => Mount { mount_id: id, parent_id: 1, mount_point: "/m" })
+  ids_of(tree.hidden()) == ids_up_to(default_mount_max - 1) and goes_from_last_to_second(tree)
+}
+
+fn one_long_cycle() -> Bool {
+  _ = tree_of(id => {
+    Mount {
+      mount_id: id,
+      parent_id: if id == 2 { default_mount_max } else { id - 1 },
+      mount_point: "/m",
+    }
+  }) catch mountinfo.TreeError(error) {
+    return error.line_number == 2 and error.problem == :parent_cycle
+  }
+
+  false
+}
+
+fn huge_paths() -> Bool {
+  deep = "/a".repeat(1_000_000)
+  tree = mountinfo.make_tree([
+    Mount { mount_id: 1, parent_id: 0, mount_point: deep },
+    Mount { mount_id: 2, parent_id: 1, mount_point: deep + deep },
+  ])
+  tree.holder("{deep}/a")?.mount_id == 1
+    and tree.hidden().is_empty()
+    and ids_of(tree.unmount_plan(deep).steps) == [2, 1]
+}
+
+fn passes<E>(name: Str, check: fn() -> Bool fails E) -> Bool {
+  start = Clock.monotonic()
+  is_right = check()
+  taken = Clock.monotonic() - start
+  if is_right and taken < 10s { return true }
+  Log.line("{name} was {if is_right { "right" } else { "wrong" }}, and took {taken}")
+  false
+}
+
+fn main() -> u8 {
+  results = [
+    passes("stacked", stacked),
+    passes("side by side", side_by_side),
+    passes("siblings on one point", siblings_on_one_point),
+    passes("one long cycle", one_long_cycle),
+    passes("huge paths", huge_paths),
+  ]
+  if results.has(false) { 1 } else { 0 }
+}
