@@ -17,6 +17,7 @@ pub type Layout {
 pub fn Layout.new(entries: [Entry]) -> Layout fails Flaw {
   mounts = links.link(entries)
   in_turn = turns.assign(mounts)
+  if in_turn.turn_of.find(turns.no_turn) is some(at) { fail Flaw { at, problem: :parent_cycle } }
   for at, mount in mounts {
     if mount.parent is some(parent) and not mount.point.starts_with(mounts[parent].point) {
       fail Flaw { at, problem: :outside_parent }

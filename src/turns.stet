@@ -1,36 +1,112 @@
 // Puts mounts in the order that they take turns: each comes just after its descendants, and
 // siblings go in the order that the walk prefers.
 
-import ./links { Flaw, Mount }
+import ./links { Mount, has_parents }
+
+part proofs/turns
 
 // `order` has the mount for each turn, and `turn_of` has the turn for each mount.
 pub data Turns { order: List<Int>, turn_of: List<Int> }
 
-const no_turn = -1
+pub const no_turn = -1
 
+pub spec fn is_preferred(mounts: [Mount], one: Int, other: Int) -> Bool {
+  mounts[one].point.size < mounts[other].point.size
+    or (mounts[one].point.size == mounts[other].point.size and one > other)
+}
+
+// The tops are taken to have one parent, whose turn is after all the others.
+pub spec fn parents_turn(mounts: [Mount], turn_of: [Int], at: Int) -> Int {
+  if mounts[at].parent is some(parent) { turn_of[parent] } else { mounts.size }
+}
+
+pub spec fn is_in_turn(mounts: [Mount], order: [Int], turn_of: [Int]) -> Bool {
+  all = mounts.size
+  has_parents(mounts)
+    and order.size == all
+    and turn_of.size == all
+    and (every turn in 0..all { 0 <= order[turn] < all and turn_of[order[turn]] == turn })
+    and (every at in 0..all {
+      0 <= turn_of[at] < parents_turn(mounts, turn_of, at) <= all and order[turn_of[at]] == at
+    })
+    and every one in 0..all {
+      every other in 0..all { are_in_turn(mounts, turn_of, one, other) }
+    }
+}
+
+// Siblings go by preference, and only a parent's descendants come between it and its child.
+pub spec fn are_in_turn(mounts: [Mount], turn_of: [Int], one: Int, other: Int) -> Bool {
+  last = parents_turn(mounts, turn_of, one)
+  (if mounts[one].parent == mounts[other].parent and is_preferred(mounts, one, other) {
+    turn_of[one] < turn_of[other]
+  }) and (if turn_of[one] < turn_of[other] < last { parents_turn(mounts, turn_of, other) <= last })
+}
+
+// A mount has a turn just if it's a top, or its parent has one, which is later.
+pub spec fn reaches_down(mounts: [Mount], turn_of: [Int]) -> Bool {
+  has_parents(mounts) and turn_of.size == mounts.size and every at in 0..mounts.size {
+    last = parents_turn(mounts, turn_of, at)
+    if turn_of[at] == no_turn { last == no_turn } else { 0 <= turn_of[at] < last <= mounts.size }
+  }
+}
+
+// A mount whose parents never lead to a top gets `no_turn`.
+//
 // The turns are given out from the last to the first, so that parents are met before their
 // children. That needs no recursion, however high the mounts are stacked.
-pub fn assign(mounts: [Mount]) -> Turns fails Flaw {
-  var (waiting, children) = families(mounts)
+pub fn assign(mounts: [Mount]) -> Turns {
+  proved require has_parents(mounts)
+  claim reaches_down(mounts, result.turn_of)
+  claim if not result.turn_of.has(no_turn) { is_in_turn(mounts, result.order, result.turn_of) }
+
+  (tops, children) = families(mounts)
+  var waiting = copy tops
   var order = List.filled(mounts.size, 0), turn_of = List.filled(mounts.size, no_turn)
   for turn in reverse 0..mounts.size {
+    invariant are_given(mounts, order, turn_of, turn)
+    invariant turn_of.count(given => given == no_turn) == turn
+    invariant are_waiting(mounts, turn_of, waiting)
+    invariant are_in_turn_so_far(mounts, turn_of)
+
+    proof if waiting.size > 0 {
+      takes_a_turn(mounts, order, turn_of, turn, waiting, children[waiting[waiting.size - 1]])
+    }
+
     at = waiting.pop() else break
     order[turn] = at
     turn_of[at] = turn
     waiting.extend(children[at])
   }
 
-  if turn_of.find(no_turn) is some(at) { fail Flaw { at, problem: :parent_cycle } }
   Turns { order, turn_of }
 }
 
 // Returns the tops, and each mount's children, with the fewest names first and then the latest.
 fn families(mounts: [Mount]) -> (List<Int>, List<List<Int>>) {
+  proved require has_parents(mounts)
+  claim is_family(mounts, none, result.0) and result.1.size == mounts.size
+  claim every parent in 0..mounts.size { is_family(mounts, parent, result.1[parent]) }
+
   var tops = List<Int>(), children = List.filled(mounts.size, List<Int>())
-  preferred = List.filled_by(mounts.size, at => at).sorted_by(at => (mounts[at].point.size, -at))
-  for at in preferred {
+  preferred = by_preference(mounts)
+  for done, at in preferred {
+    invariant children.size == mounts.size
+    invariant tops == children_among(mounts, none, preferred[..done])
+    invariant every parent in 0..mounts.size {
+      children[parent] == children_among(mounts, parent, preferred[..done])
+    }
+
+    prove preferred[..done + 1] == preferred[..done] + [at]
     if mounts[at].parent is some(parent) { children[parent].push(at) } else { tops.push(at) }
   }
 
   (tops, children)
+}
+
+fn by_preference(mounts: [Mount]) -> List<Int> {
+  claim is_by_preference(mounts, result) and every at in 0..mounts.size { result.has(at) }
+
+  all = List.filled_by(mounts.size, at => at)
+  prove every at in 0..mounts.size { all[at] == at and all.has(at) }
+  all.sorted_by(at => (mounts[at].point.size, -at))
 }
