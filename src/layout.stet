@@ -3,22 +3,40 @@
 // Walking down takes a step for each mount in a stack, so no call here walks. The walk always ends
 // at the mount with the earliest turn, among the open ones on the path or above it.
 
-import ./links { Entry, Flaw, Mount }
+import ./links { Entry, Flaw, Mount, are_linked, fails_check, is_first_flaw, leads_to_top, passes }
 import ./path_map { PathMap }
-import ./turns { Turns }
+import ./turns { Turns, is_in_turn, is_preferred, no_turn, parents_turn, reaches_down }
+import ./walk { holder_of, is_choice, may_take, next_taken, walk_from }
+
+part proofs/cycles, proofs/holders
 
 pub type Layout {
-  mounts: List<Mount>,
-  turns: Turns,
+  pub readonly mounts: List<Mount>,
+  pub readonly turns: Turns,
   is_open: List<Bool>,
   holders: PathMap,  // This has the mounts that aren't hidden, by mount point.
 }
+  claim is_in_turn(@mounts, @turns.order, @turns.turn_of)
+  claim are_nested(@mounts) and are_open(@mounts, @is_open)
+  claim every path: [[u8]] {
+    @holders.deepest(path) == first_over(@mounts, @is_open, @turns.order, [], path)
+  }
 
 pub fn Layout.new(entries: [Entry]) -> Layout fails Flaw {
+  claim if succeeds {
+    are_linked(entries, result.mounts) and every check in 1..=5 { passes(entries, check) }
+  }
+
+  claim if fails flaw { is_first_flaw(entries, flaw.at, flaw.problem) }
+
   mounts = links.link(entries)
   in_turn = turns.assign(mounts)
-  if in_turn.turn_of.find(turns.no_turn) is some(at) { fail Flaw { at, problem: :parent_cycle } }
+  proof finds_cycles(entries, mounts, in_turn.turn_of)
+  if in_turn.turn_of.find(no_turn) is some(at) { fail Flaw { at, problem: :parent_cycle } }
+
   for at, mount in mounts {
+    invariant every earlier in 0..at { not fails_check(entries, earlier, 5) }
+
     if mount.parent is some(parent) and not mount.point.starts_with(mounts[parent].point) {
       fail Flaw { at, problem: :outside_parent }
     }
@@ -31,10 +49,19 @@ pub fn Layout.new(entries: [Entry]) -> Layout fails Flaw {
 
 // A mount is open if the walk may take it and all of its ancestors, when nothing covers them.
 fn find_open(mounts: [Mount], in_turn: Turns) -> List<Bool> {
+  proved require is_in_turn(mounts, in_turn.order, in_turn.turn_of)
+  claim are_open(mounts, result)
+
   has_one_top = mounts.count(mount => mount.parent is none) == 1
   var is_open = List.filled(mounts.size, false)
-  for at in reverse in_turn.order {
+  for turn, at in reverse in_turn.order {
+    invariant is_open.size == mounts.size
+    invariant every done in 0..mounts.size {
+      if in_turn.turn_of[done] >= turn { is_open[done] == opens(mounts, is_open, done) }
+    }
+
     is_on_root = mounts[at].point.is_empty()
+    proof counts_tops(mounts, at)
     is_open[at] = match mounts[at].parent {
       some(parent) => is_open[parent] and not is_on_root
       none => has_one_top or not is_on_root
@@ -45,18 +72,40 @@ fn find_open(mounts: [Mount], in_turn: Turns) -> List<Bool> {
 }
 
 fn find_holders(mounts: [Mount], in_turn: Turns, is_open: [Bool]) -> PathMap {
+  proved require is_in_turn(mounts, in_turn.order, in_turn.turn_of) and is_open.size == mounts.size
+  claim every path: [[u8]] {
+    result.deepest(path) == first_over(mounts, is_open, in_turn.order, [], path)
+  }
+
   var holders = PathMap()
-  for at in in_turn.order {
+  for turn, at in in_turn.order {
+    invariant every path: [[u8]] {
+      holders.deepest(path) == first_over(mounts, is_open, in_turn.order[..turn], [], path)
+    }
+
     point = mounts[at].point
     if is_open[at] and holders.nearest(point) is none { holders.put(point, at) }
+    prove every path: [[u8]] {
+      holders.deepest(path) == first_over(mounts, is_open, in_turn.order[..turn + 1], [], path)
+    } by {
+      looks_one_further(mounts, is_open, in_turn.order, turn, path)
+    }
   }
 
   holders
 }
 
-pub fn Layout.holder(self, path: [List<u8>]) -> Int? { @holders.nearest(path) }
+pub fn Layout.holder(self, path: [List<u8>]) -> Int? {
+  claim result == holder_of(@mounts, [], path) and result == @earliest([], path)
+  claim if result is some(at) { 0 <= at < @mounts.size }
+
+  proof walk_ends_at_earliest(self, [], path)
+  @holders.nearest(path)
+}
 
 pub fn Layout.hidden(self) -> List<Int> {
+  claim result == walk.hidden_of(@mounts)
+
   @positions().filter(at => @holder(@mounts[at].point) != at)
 }
 
@@ -81,4 +130,8 @@ fn Layout.can_go(self, at: Int, end: Int) -> Bool {
   @is_open[at] and @turns.turn_of[at] < end and not @mounts[at].point.is_empty()
 }
 
-fn Layout.positions(self) -> List<Int> { List.filled_by(@mounts.size, at => at) }
+fn Layout.positions(self) -> List<Int> {
+  claim result == range_list(0, @mounts.size)
+
+  List.filled_by(@mounts.size, at => at)
+}
