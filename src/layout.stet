@@ -8,7 +8,7 @@ import ./path_map { PathMap }
 import ./turns { Turns, is_in_turn, is_preferred, no_turn, parents_turn, reaches_down }
 import ./walk { holder_of, is_choice, may_take, next_taken, walk_from }
 
-part proofs/cycles, proofs/holders
+part proofs/cycles, proofs/holders, proofs/plans
 
 pub type Layout {
   pub readonly mounts: List<Mount>,
@@ -112,21 +112,30 @@ pub fn Layout.hidden(self) -> List<Int> {
 pub data Plan { steps: List<Int>, left: List<Int> }
 
 pub fn Layout.plan(self, folder: [List<u8>]) -> Plan {
+  claim result.steps == walk.steps_of(@mounts, folder, @turns.order)
+  claim result.left == walk.left_of(@mounts, folder, result.steps)
+  claim walk.are_safe(@mounts, folder, result.steps)
+
   // What holds the folder above is never unmounted, so it goes on covering every later turn.
   base = if folder.is_empty() { none } else { @holder(folder[..folder.size - 1]) }
   end = if base is some(at) { @turns.turn_of[at] } else { @mounts.size }
+  proof plans_so_far(self, folder, end, @mounts.size)
 
-  Plan {
-    steps: @turns.order.filter(at => @is_inside(at, folder) and @can_go(at, end)),
-    left: @positions().filter(at => @is_inside(at, folder) and not @can_go(at, end)),
-  }
+  steps = @turns.order.filter(at => @is_inside(at, folder) and @can_go(at, end))
+  prove steps == @steps_before(folder, end, @mounts.size)
+  proof has_earlier_steps(self, folder, end, @mounts.size)
+  Plan { steps, left: @positions().filter(at => @is_inside(at, folder) and not @can_go(at, end)) }
 }
 
 fn Layout.is_inside(self, at: Int, folder: [List<u8>]) -> Bool {
+  proved require 0 <= at < @mounts.size
+
   @mounts[at].point.starts_with(folder)
 }
 
 fn Layout.can_go(self, at: Int, end: Int) -> Bool {
+  proved require 0 <= at < @mounts.size
+
   @is_open[at] and @turns.turn_of[at] < end and not @mounts[at].point.is_empty()
 }
 

@@ -49,3 +49,34 @@ pub spec fn holds_own_point(mounts: [Mount], gone: [Int], at: Int) -> Bool {
 pub spec fn hidden_of(mounts: [Mount]) -> [Int] {
   range_list(0, mounts.size).filter(at => not holds_own_point(mounts, [], at))
 }
+
+pub spec fn is_within(mounts: [Mount], folder: [[u8]], at: Int) -> Bool {
+  0 <= at < mounts.size and folder.is_prefix_of(mounts[at].point)
+}
+
+// The steps for a folder, once the mounts in `order` have had their turns.
+pub spec fn steps_of(mounts: [Mount], folder: [[u8]], order: [Int]) -> [Int] {
+  at = order.last() else return []
+  gone = steps_of(mounts, folder, order[..order.size - 1])
+  is_step = is_within(mounts, folder, at)
+    and holds_own_point(mounts, gone, at)
+    and mounts[at].point.size > 0
+  if is_step { gone + [at] } else { gone }
+}
+
+pub spec fn left_of(mounts: [Mount], folder: [[u8]], steps: [Int]) -> [Int] {
+  range_list(0, mounts.size).filter(at => is_within(mounts, folder, at) and not steps.has(at))
+}
+
+// Whoever follows these steps never hits the wrong mount, a busy one or one outside the folder.
+pub spec fn are_safe(mounts: [Mount], folder: [[u8]], steps: [Int]) -> Bool {
+  every done, at in steps { is_safe(mounts, folder, steps[..done], at) }
+}
+
+pub spec fn is_safe(mounts: [Mount], folder: [[u8]], gone: [Int], at: Int) -> Bool {
+  holds_own_point(mounts, gone, at)
+    and is_within(mounts, folder, at)
+    and every child in 0..mounts.size {
+      if mounts[child].parent == at { gone.has(child) }
+    }
+}
