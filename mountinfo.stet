@@ -10,10 +10,11 @@ import printf
 import ./src/column
 import ./src/layout { Layout }
 import ./src/links
-import ./src/path { Names }
+import ./src/path { Names, names_of, problem_with }
 import ./src/pieces
 import ./src/problem
 import ./src/record
+import ./src/walk
 
 // Any `data` record is one. A line such as `Mount is Record { target as :mount_point }` gives a
 // field a name of its own.
@@ -145,10 +146,24 @@ PathError is Shown {
 
 // A list of records, and how their mounts cover one another.
 pub type Tree<R: Record> { mounts: List<R>, layout: Layout }
+  claim @mounts.size == @layout.mounts.size
 
 // The record needs fields for `mount_id`, `parent_id` and `mount_point`. A list that isn't a tree
 // is refused, since a table that changed while it was read would give a dangerous plan.
 pub fn make_tree<R: Record>(take mounts: List<R>) -> Tree<R> fails TreeError {
+  spec entries = (old mounts).map(mount => record.entry(mount))
+
+  claim if succeeds {
+    identical(result.mounts, old mounts)
+      and links.are_linked(entries, result.layout.mounts)
+      and every check in 1..=5 { links.passes(entries, check) }
+  }
+
+  claim if fails error {
+    links.is_first_flaw(entries, error.line_number - 1, error.problem)
+      and error.field == record.field_name<R>(links.column_of(error.problem))
+  }
+
   layout = Layout(mounts.map(mount => record.entry(mount))) catch flaw {
     field = record.field_name<R>(links.column_of(flaw.problem))
     fail TreeError { line_number: flaw.at + 1, field, problem: flaw.problem }
@@ -159,11 +174,20 @@ pub fn make_tree<R: Record>(take mounts: List<R>) -> Tree<R> fails TreeError {
 
 // Returns the mount that the kernel would reach by this path, which is text or bytes.
 pub fn Tree.holder<R: Record + Copy>(self, path: [u8]) -> R? fails PathError {
+  spec holder = walk.holder_of(@layout.mounts, [], names_of(path))
+
+  claim fails == (problem_with(path) is not none)
+  claim if succeeds { identical(result, @mounts.get(holder else -1)) }
+
   @mounts[try @layout.holder(names_in(path))]
 }
 
 // Returns the mounts that don't hold their own mount point, in list order.
-pub fn Tree.hidden<R: Record + Copy>(self) -> List<R> { @records(@layout.hidden()) }
+pub fn Tree.hidden<R: Record + Copy>(self) -> List<R> {
+  claim @are_at(walk.hidden_of(@layout.mounts), result)
+
+  @records(@layout.hidden())
+}
 
 // Each mount on or below the folder is in one of these lists.
 pub data Plan<R: Record> {
@@ -173,11 +197,32 @@ pub data Plan<R: Record> {
 }
 
 pub fn Tree.unmount_plan<R: Record + Copy>(self, folder: [u8]) -> Plan<R> fails PathError {
+  spec names = names_of(folder)
+  spec steps = walk.steps_of(@layout.mounts, names, @layout.turns.order)
+
+  claim fails == (problem_with(folder) is not none)
+  claim if succeeds {
+    @are_at(steps, result.steps) and walk.are_safe(@layout.mounts, names, steps)
+  }
+
+  claim if succeeds {
+    @are_at(walk.left_of(@layout.mounts, names, steps), result.left)
+  }
+
   plan = @layout.plan(names_in(folder))
   Plan { steps: @records(plan.steps), left: @records(plan.left) }
 }
 
+spec fn Tree.are_at(self, positions: [Int], records: [R]) -> Bool {
+  records.size == positions.size and every index, at in positions {
+    0 <= at < @mounts.size and identical(records[index], @mounts[at])
+  }
+}
+
 fn Tree.records<R: Record + Copy>(self, positions: [Int]) -> List<R> {
+  proved require every at in positions { 0 <= at < @mounts.size }
+  claim @are_at(positions, result)
+
   positions.map(at => @mounts[at])
 }
 
