@@ -31,17 +31,8 @@
 - A quoted SELinux `context`, `fscontext`, `defcontext` or `rootcontext` is one option, commas and all.
   Its second quote has to end the option. Otherwise it's split like any other text.
 - A record can't `skip` a field, or have two fields for one column.
-- A tree's paths are compared by whole names, byte for byte. Repeated or trailing slashes don't count,
-  and escapes aren't undone again. One that doesn't begin with `/`, or has `.` or `..` as a name, is refused.
-- Tops are the mounts whose parent isn't in the list, or is the mount itself. Ids are compared as numbers.
-- To find a path's holder, the walk takes the top on or above the path that has the fewest names, and on
-  a tie the later in the list. It does the same among that one's children, and so on. It never takes a
-  mount on `/` unless that's the only top.
-- A mount is hidden if it doesn't hold its own mount point.
-- In a plan, the tops and each mount's children take turns by fewest names and then later in the list,
-  each just after its descendants. A mount on or below the folder is a step if it holds its own mount
-  point once the earlier steps are gone, and isn't on `/`. Otherwise it's left.
-- A list is checked for each of these in turn, and the first record that has it is blamed: a mount point
-  that's refused, a repeated id, a top whose parent id isn't the first top's, parents that never lead to
-  a top, and a child that's outside its parent's mount point. An empty list is a tree.
-- Making a tree of a record without `mount_id`, `parent_id` and `mount_point` stops the build.
+- A top on `/` has its turn before the other tops, as it has the fewest names. So a plan never counts it
+  as the only top because the others would be gone, and it leaves all that's inside it.
+- If a record lacks several of a tree's columns, the build names the first of `mount_id`, `parent_id` and
+  `mount_point`.
+- A `PathError`'s text shows each of the path's control characters as U+FFFD. Its `path` has the real bytes.

@@ -1,6 +1,7 @@
 # mountinfo
 Reads and writes the lines of Linux's `/proc/PID/mountinfo`, as a record of your own that has just
-the columns you need. Add it with `stet add PATH/TO/THIS/FOLDER linux/mountinfo`.
+the columns you need. It also says which mount holds a path, and how to unmount a folder. Add it with
+`stet add PATH/TO/THIS/FOLDER linux/mountinfo`.
 
 ```stet
 import linux/mountinfo
@@ -57,6 +58,69 @@ Name each field after its column, in any order. A wrong name or type stops your 
 - To give a field a name of its own, write `Mount is mountinfo.Record { target as :mount_point }`. If
   the record has private fields, its line also needs `may read, build`.
 
+## Trees
+Mounts cover one another, so the longest mount point that matches a path may be a buried mount's. Make
+a tree of your records once, and ask that. This program unmounts all that it can in a folder.
+
+```stet
+import exec { any_argument }
+import io
+import linux/mountinfo
+import system
+
+data Mount { mount_id: Int, parent_id: Int, mount_point: List<u8> }
+
+fn main() {
+  tree = mountinfo.make_tree(mountinfo.read_table<Mount>(io.read("/proc/self/mountinfo")))
+  plan = tree.unmount_plan("/mnt/scratch")
+
+  // A step that fails has to end the cleanup, or a later one could hit the wrong mount.
+  for mount in plan.steps {
+    path = system.decode_file_name(mount.mount_point)
+    _ = exec.output("umount --no-canonicalize -- {any_argument(path)}")
+  }
+
+  for mount in plan.left { Console.line("left {system.decode_file_name(mount.mount_point)}") }
+}
+```
+
+| Call | What it does |
+|-|-|
+| `make_tree(records)` | Makes a `Tree` of a List. Your build stops unless the record has `mount_id`, `parent_id` and `mount_point`, under any names. |
+| `tree.holder(path)` | Returns the record that holds the path, or none. |
+| `tree.hidden()` | Returns the records that don't hold their own mount point, in list order. |
+| `tree.unmount_plan(folder)` | Returns a `Plan`, with the `steps` in order, and the records that are `left` in list order. |
+
+**Paths** are text or bytes. They're compared by whole names, byte for byte, and repeated or trailing
+slashes don't count. Escapes aren't undone again. Asking about a path that doesn't begin with `/`, or
+has `.` or `..` as a name, fails with a `PathError`.
+
+**Tops** are the mounts whose parent isn't in the list, or is the mount itself.
+
+**The holder** is found by walking down as the kernel does. Among the tops on the path or above it, the
+walk takes the one whose mount point has the fewest names, and on a tie the later in the list. It does
+the same among that one's children, and so on, and the last one taken is the holder. A mount on `/` is
+never taken unless it's the only top.
+
+**A plan** covers the mounts on the folder or below it. They take turns: siblings go in the order that
+the walk prefers, and each comes just after its descendants. A mount is a step if it holds its own mount
+point once the earlier steps are gone, and isn't on `/`. Otherwise it's left.
+
+**A list that isn't a tree** fails with a `TreeError`, which has the `line_number`, the `field` and the
+`problem`. The table probably changed as you read it, so read it again. The whole list is checked for
+each of these in turn, and the first record that has it is blamed.
+
+| | Problem | Column | The record has |
+|-|-|-|-|
+| 1 | `:bad_path(…)` | `mount_point` | A mount point that's refused as a path |
+| 2 | `:repeated_id` | `mount_id` | An id that an earlier record has |
+| 3 | `:missing_parent` | `parent_id` | No parent, and a parent id that isn't the first top's |
+| 4 | `:parent_cycle` | `parent_id` | Parents that never lead to a top |
+| 5 | `:outside_parent` | `mount_point` | A mount point that's neither its parent's nor below it |
+
+`holder` takes time in proportion to its path, however many mounts there are. `hidden` and each
+`unmount_plan` go through the whole list.
+
 ## Limits
 - Writing makes a line from the record alone, so reading and then writing loses the other columns and
   any unknown tags.
@@ -66,6 +130,12 @@ Name each field after its column, in any order. A wrong name or type stops your 
   noticed.
 - An error for a `where` on the whole record quotes the rule, and may name no field. To have a field
   named, put the rule on that field's type.
+- A tree touches no file, so symbolic links aren't followed. Resolve a path before you ask about it.
+- A plan doesn't foresee unmounts that propagate to other mounts. If a mount is shared, a step can also
+  remove a later step's mount, or one outside the folder.
+- A tree only knows the list that it was made from. It misses later changes, and a missing line that
+  leaves the rest a tree.
+- In a chroot whose only top was mounted over `/` afterward, that mount is taken for the process's root.
 
 ## What's proved
 - A record that's written reads back as the same record, and so does a table of them.
@@ -87,7 +157,14 @@ Name each field after its column, in any order. A wrong name or type stops your 
 - An error has its line, and names a field that really has that problem, so a good line is never
   refused. A column that it calls missing is the first that the line lacks. It names no field only
   for a newline inside the line, or for the record's own `where`.
-- No text or record can make a call panic or loop forever, short of running out of memory.
+- A list is refused as a tree just if it has one of the five problems, and the error has the problem,
+  line and field that the table above gives. Ids are compared as numbers, whatever their types.
+- A tree refuses just the paths described above. For any other, the holder is the record that the walk
+  ends at, and a plan has just the steps and the records left that its rule gives, in their order. The
+  hidden records are just those that don't hold their own mount point.
+- If you follow a plan, and nothing else changes the table, the walk to each step's mount point ends at
+  that very mount, which has no children left and is inside the folder.
+- No text, record, list or path can make a call panic or loop forever, short of running out of memory.
 
 These proofs stop at the records in proved.stet, since generic code is proved for the records that
 it's given. Those have every column and every type in the table above between them, and each rule is
@@ -109,5 +186,8 @@ These are only tested:
 - That the kernel's lines have the layout that the proofs call good. The tests use samples, and a
   printer that imitates the kernel's.
 - What's written for a column that the record lacks.
+- How fast a tree is. The tests use 100,000 mounts, stacked and side by side, and paths of a million names.
 - Which records stop a build, and the examples on this page. The scripts in test/ try those in a new
-  project.
+  project, the cleanup with a stand-in for `umount`.
+
+That the walk is the kernel's own is neither proved nor tested, since the tests make no real mounts.

@@ -176,7 +176,7 @@ pub fn make_tree<R: Record>(take mounts: List<R>) -> Tree<R> fails TreeError {
 pub fn Tree.holder<R: Record + Copy>(self, path: [u8]) -> R? fails PathError {
   spec holder = walk.holder_of(@layout.mounts, [], names_of(path))
 
-  claim fails == (problem_with(path) is not none)
+  claim if fails error { is_refusal(path, error) } else { problem_with(path) is none }
   claim if succeeds { identical(result, @mounts.get(holder else -1)) }
 
   @mounts[try @layout.holder(names_in(path))]
@@ -200,7 +200,7 @@ pub fn Tree.unmount_plan<R: Record + Copy>(self, folder: [u8]) -> Plan<R> fails 
   spec names = names_of(folder)
   spec steps = walk.steps_of(@layout.mounts, names, @layout.turns.order)
 
-  claim fails == (problem_with(folder) is not none)
+  claim if fails error { is_refusal(folder, error) } else { problem_with(folder) is none }
   claim if succeeds {
     @are_at(steps, result.steps) and walk.are_safe(@layout.mounts, names, steps)
   }
@@ -224,6 +224,10 @@ fn Tree.records<R: Record + Copy>(self, positions: [Int]) -> List<R> {
   claim @are_at(positions, result)
 
   positions.map(at => @mounts[at])
+}
+
+spec fn is_refusal(path: [u8], error: PathError) -> Bool {
+  error.path == path and error.problem == problem_with(path)
 }
 
 fn names_in(given: [u8]) -> Names fails PathError {

@@ -1,6 +1,7 @@
 #!/bin/sh
 # Follows README.md in a new project. The example has to print just what its comments say, and a
-# caller has to get the round trip proved for records of their own.
+# caller has to get the round trip proved for records of their own. The cleanup has to
+# follow its plan, and stop at a step that fails.
 set -eu
 
 package=$PWD
@@ -10,7 +11,32 @@ stet new "$caller" tool empty
 cd "$caller"
 stet add "$package" linux/mountinfo
 
-awk '/^```/ { inside = ($0 == "```stet"); next } inside' "$package/README.md" > src/main.stet
+# Prints the examples in the section on trees if $1 is 1, and the others if it's 0.
+examples() {
+  awk -v wanted="$1" '
+    /^## / { in_trees = ($0 == "## Trees") }
+    /^```/ { inside = ($0 == "```stet"); next }
+    inside && in_trees == wanted' "$package/README.md"
+}
+
+# The cleanup gets a sample table, and a umount that only writes down its last argument.
+examples 1 | sed 's|/proc/self/mountinfo|table|; s|"umount |"./umount |' > src/main.stet
+grep -qF '"./umount ' src/main.stet
+printf '%s - tmpfs tmpfs rw\n' '1 0 0:1 / / rw' '2 1 0:1 / /mnt/scratch/old rw' \
+  '3 1 0:1 / /mnt/scratch rw' '4 3 0:1 / /mnt/scratch/caf\351\0402 rw' > table
+printf '#!/bin/sh\necho "$3" >> unmounted\ntest ! -e busy\n' > umount
+chmod +x umount
+sed -i 's|may run nothing|may read table\n  may run ./umount --no-canonicalize -- *|' package.stet
+stet build --dev src/main.stet -o cleanup
+./cleanup
+printf '/mnt/scratch/caf\351 2\n/mnt/scratch\n/mnt/scratch/old\n' | cmp - unmounted
+
+rm unmounted
+touch busy
+if ./cleanup; then exit 1; fi
+printf '/mnt/scratch/caf\351 2\n' | cmp - unmounted
+
+examples 0 > src/main.stet
 sed -n 's|.*  // ||p' src/main.stet > expected
 test -s expected
 stet run src/main.stet > printed
@@ -43,6 +69,18 @@ pub fn table_read_back(mounts: [Ranged]) -> List<Ranged> {
   claim succeeds and result == mounts
 
   mountinfo.read_table<Ranged>(mountinfo.write_table(mounts))
+}
+
+pub type Placed { id: Group, up: Parent, target: Text }
+
+pub Placed is mountinfo.Record {
+  may read, build
+  id as :mount_id, up as :parent_id, target as :mount_point
+}
+
+pub fn count_answers(mounts: [Placed], path: Str) -> (Bool, Int, Int) {
+  tree = mountinfo.make_tree(mounts)
+  (tree.holder(path) is none, tree.hidden().size, tree.unmount_plan(path).steps.size)
 }
 STET
 stet prove --thorough

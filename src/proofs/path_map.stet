@@ -54,10 +54,12 @@ proof fn adds_one_node(
   }
 }
 
+spec fn is_set(before: PathMap, after: PathMap, folder: [[u8]], value: Int, path: [[u8]]) -> Bool {
+  after.value_at(path) == if path == folder { some(value) } else { before.value_at(path) }
+}
+
 spec fn has_one_more(before: PathMap, after: PathMap, folder: [[u8]], value: Int) -> Bool {
-  every path: [[u8]] {
-    after.value_at(path) == if path == folder { some(value) } else { before.value_at(path) }
-  }
+  every path: [[u8]] { is_set(before, after, folder, value, path) }
 }
 
 proof fn sets_one_value(before: PathMap, after: PathMap, folder: [[u8]], node: Int, value: Int) {
@@ -89,14 +91,16 @@ proof fn fills_gaps(before: PathMap, after: PathMap, folder: [[u8]], value: Int)
 }
 
 proof fn fills_gap(before: PathMap, after: PathMap, folder: [[u8]], value: Int, path: [[u8]]) {
-  require has_one_more(before, after, folder, value), before.deepest(folder) is none
+  require before.deepest(folder) is none
+  require every size in 0..=path.size { is_set(before, after, folder, value, path[..size]) }
   claim after.deepest(path)
     == (before.deepest(path) else if folder.is_prefix_of(path) { some(value) } else { none })
 
-  prove after.value_at(path) == if path == folder { some(value) } else { before.value_at(path) }
+  prove is_set(before, after, folder, value, path[..path.size])
 
   if path.size > 0 {
     above = path[..path.size - 1]
+    prove every size in 0..=above.size { above[..size] == path[..size] }
     fills_gap(before, after, folder, value, above)
     prove folder.is_prefix_of(path) == (path == folder or folder.is_prefix_of(above))
   }
