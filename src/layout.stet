@@ -55,13 +55,11 @@ fn find_open(mounts: [Mount], in_turn: Turns) -> List<Bool> {
   has_one_top = mounts.count(mount => mount.parent is none) == 1
   var is_open = List.filled(mounts.size, false)
   for turn, at in reverse in_turn.order {
-    invariant is_open.size == mounts.size
     invariant every done in 0..mounts.size {
       if in_turn.turn_of[done] >= turn { is_open[done] == opens(mounts, is_open, done) }
     }
 
     is_on_root = mounts[at].point.is_empty()
-    proof counts_tops(mounts, at)
     is_open[at] = match mounts[at].parent {
       some(parent) => is_open[parent] and not is_on_root
       none => has_one_top or not is_on_root
@@ -85,11 +83,6 @@ fn find_holders(mounts: [Mount], in_turn: Turns, is_open: [Bool]) -> PathMap {
 
     point = mounts[at].point
     if is_open[at] and holders.nearest(point) is none { holders.put(point, at) }
-    prove every path: [[u8]] {
-      holders.deepest(path) == first_over(mounts, is_open, in_turn.order[..turn + 1], [], path)
-    } by {
-      looks_one_further(mounts, is_open, in_turn.order, turn, path)
-    }
   }
 
   holders

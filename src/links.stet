@@ -137,9 +137,6 @@ fn split_points(entries: [Entry]) -> List<Names> fails Flaw {
 
   var points = List<Names>()
   for at, entry in entries {
-    invariant points == entries[..at].map(done => path.names_of(done.mount_point))
-    invariant every earlier in 0..at { not fails_check(entries, earlier, 1) }
-
     point = path.split(entry.mount_point) catch problem {
       fail Flaw { at, problem: :bad_path(problem) }
     }
@@ -185,8 +182,6 @@ fn check_tops(entries: [Entry], parents: [Int?]) fails Flaw {
 
   first = parents.find_where(parent => parent is none) else return
   for at, entry in entries {
-    invariant every earlier in 0..at { not fails_check(entries, earlier, 3) }
-
     if parents[at] is none and entry.parent_id != entries[first].parent_id {
       fail Flaw { at, problem: :missing_parent }
     }

@@ -36,17 +36,13 @@ pub fn PathMap.put(edit self, folder: [List<u8>], value: Int) {
 
   var node = 0
   for at, name in folder {
-    invariant node_at(@below, folder[..at]) == node
     invariant every path: [[u8]] { @value_at(path) == (old self).value_at(path) }
 
     node = @node_below(node, name, proof_only(folder[..at]))
-    prove folder[..at + 1] == folder[..at] + [name]
   }
 
   proof node_is_its_path(@below, @folders, folder)
-  spec before = self
   @values[node] = value
-  proof sets_one_value(before, self, folder, node, value)
   proof fills_gaps(old self, self, folder, value)
 }
 

@@ -63,10 +63,10 @@ pub fn assign(mounts: [Mount]) -> Turns {
   var waiting = copy tops
   var order = List.filled(mounts.size, 0), turn_of = List.filled(mounts.size, no_turn)
   for turn in reverse 0..mounts.size {
-    invariant are_given(mounts, order, turn_of, turn)
+    // The turns that have been given out already follow the rules.
+    invariant are_given(mounts, order, turn_of, turn) and are_in_turn_so_far(mounts, turn_of)
     invariant turn_of.count(given => given == no_turn) == turn
     invariant are_waiting(mounts, turn_of, waiting)
-    invariant are_in_turn_so_far(mounts, turn_of)
 
     proof if waiting.size > 0 {
       takes_a_turn(mounts, order, turn_of, turn, waiting, children[waiting[waiting.size - 1]])
@@ -90,13 +90,11 @@ fn families(mounts: [Mount]) -> (List<Int>, List<List<Int>>) {
   var tops = List<Int>(), children = List.filled(mounts.size, List<Int>())
   preferred = by_preference(mounts)
   for done, at in preferred {
-    invariant children.size == mounts.size
     invariant tops == children_among(mounts, none, preferred[..done])
     invariant every parent in 0..mounts.size {
       children[parent] == children_among(mounts, parent, preferred[..done])
     }
 
-    prove preferred[..done + 1] == preferred[..done] + [at]
     if mounts[at].parent is some(parent) { children[parent].push(at) } else { tops.push(at) }
   }
 
@@ -107,6 +105,5 @@ fn by_preference(mounts: [Mount]) -> List<Int> {
   claim is_by_preference(mounts, result) and every at in 0..mounts.size { result.has(at) }
 
   all = List.filled_by(mounts.size, at => at)
-  prove every at in 0..mounts.size { all[at] == at and all.has(at) }
   all.sorted_by(at => (mounts[at].point.size, -at))
 }

@@ -51,35 +51,6 @@ spec fn Layout.earliest(self, gone: [Int], path: [[u8]]) -> Int? {
   first_over(@mounts, @is_open, @turns.order, gone, path)
 }
 
-proof fn counts_tops(mounts: [Mount], at: Int) {
-  require 0 <= at < mounts.size
-  claim if mounts[at].parent is none {
-    (mounts.count(mount => mount.parent is none) == 1)
-      == every other in 0..mounts.size { other == at or mounts[other].parent is not none }
-  }
-}
-
-proof fn looks_one_further(
-  mounts: [Mount],
-  is_open: [Bool],
-  order: [Int],
-  turn: Int,
-  path: [[u8]],
-) {
-  require 0 <= turn < order.size, 0 <= order[turn] < mounts.size
-
-  spec at = order[turn]
-  spec so_far = first_over(mounts, is_open, order[..turn], [], path)
-
-  claim first_over(mounts, is_open, order[..turn + 1], [], path)
-    == (so_far else if is_over(mounts, is_open, [], path, at) { some(at) } else { none })
-
-  // What's over a folder is over every path in it.
-  claim if mounts[at].point.is_prefix_of(path) and so_far is none {
-    first_over(mounts, is_open, order[..turn], [], mounts[at].point) is none
-  }
-}
-
 // This is true of the steps before any turn. Their going makes no new top, and no only one.
 spec fn Layout.may_be_gone(self, gone: [Int]) -> Bool {
   every at in 0..@mounts.size {
@@ -104,10 +75,7 @@ proof fn walk_ends_at_earliest(layout: Layout, gone: [Int], path: [[u8]]) {
   require layout.may_be_gone(gone)
   claim holder_of(layout.mounts, gone, path) == layout.earliest(gone, path)
 
-  only_top_is_unchanged(layout, gone)
   found = layout.earliest(gone, path)
-  prove every at in 0..layout.mounts.size { not is_choice(layout.mounts, gone, path, found, at) }
-  prove next_taken(layout.mounts, gone, path, found) is none
   if found is some(holder) { walk_passes(layout, gone, path, holder, holder) }
 }
 
@@ -133,19 +101,7 @@ proof fn walk_passes(layout: Layout, gone: [Int], path: [[u8]], holder: Int, at:
   claim holder_of(layout.mounts, gone, path) == holder
 
   is_taken(layout, gone, path, holder, at)
-  if layout.mounts[at].parent is some(parent) {
-    prove layout.is_over(gone, path, parent)
-    prove layout.is_above(parent, holder)
-    prove every steps in layout.turns.turn_of[parent]..=layout.mounts.size {
-      walk_from(layout.mounts, gone, path, parent, steps) == holder
-    } by {
-      prove walk_from(layout.mounts, gone, path, at, steps - 1) == holder
-    }
-
-    walk_passes(layout, gone, path, holder, parent)
-  } else {
-    prove walk_from(layout.mounts, gone, path, at, layout.mounts.size - 1) == holder
-  }
+  if layout.mounts[at].parent is some(parent) { walk_passes(layout, gone, path, holder, parent) }
 }
 
 // A sibling that the walk preferred would have had its turn before the holder.

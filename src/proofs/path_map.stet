@@ -46,11 +46,7 @@ proof fn adds_one_node(
   if path.last() is some(last) {
     above = path[..path.size - 1]
     adds_one_node(before, after, folders, folder, name, node, above)
-    node_is_its_path(before, folders, above)
     prove path == above + [last]
-    prove (path == folder + [name]) == (above == folder and last == name)
-    prove not before.has((folders.size, last))
-    prove if above == folder + [name] { node_at(before, above) is none }
   }
 }
 
@@ -60,20 +56,6 @@ spec fn is_set(before: PathMap, after: PathMap, folder: [[u8]], value: Int, path
 
 spec fn has_one_more(before: PathMap, after: PathMap, folder: [[u8]], value: Int) -> Bool {
   every path: [[u8]] { is_set(before, after, folder, value, path) }
-}
-
-proof fn sets_one_value(before: PathMap, after: PathMap, folder: [[u8]], node: Int, value: Int) {
-  require node_at(before.below, folder) == node, 0 <= node < before.values.size
-  require identical(after.below, before.below),
-    after.values == before.values.with_item_at(node, value)
-  claim has_one_more(before, after, folder, value)
-
-  node_is_its_path(before.below, before.folders, folder)
-  prove every path: [[u8]] {
-    if node_at(before.below, path) == node { path == folder }
-  } by {
-    node_is_its_path(before.below, before.folders, path)
-  }
 }
 
 proof fn fills_gaps(before: PathMap, after: PathMap, folder: [[u8]], value: Int) {
@@ -100,9 +82,7 @@ proof fn fills_gap(before: PathMap, after: PathMap, folder: [[u8]], value: Int, 
 
   if path.size > 0 {
     above = path[..path.size - 1]
-    prove every size in 0..=above.size { above[..size] == path[..size] }
     fills_gap(before, after, folder, value, above)
-    prove folder.is_prefix_of(path) == (path == folder or folder.is_prefix_of(above))
   }
 }
 

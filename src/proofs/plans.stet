@@ -32,10 +32,6 @@ spec fn Layout.are_earlier_steps(self, folder: [[u8]], end: Int, turn: Int, gone
 proof fn has_earlier_steps(layout: Layout, folder: [[u8]], end: Int, turn: Int) {
   require 0 <= turn <= layout.mounts.size
   claim layout.are_earlier_steps(folder, end, turn, layout.steps_before(folder, end, turn))
-
-  prove every at in 0..layout.mounts.size {
-    layout.turns.order[..turn].has(at) == (layout.turns.turn_of[at] < turn)
-  }
 }
 
 proof fn plans_so_far(layout: Layout, folder: [[u8]], end: Int, turn: Int) {
@@ -50,19 +46,8 @@ proof fn plans_so_far(layout: Layout, folder: [[u8]], end: Int, turn: Int) {
     at = layout.turns.order[turn - 1]
     gone = layout.steps_before(folder, end, turn - 1)
     plans_so_far(layout, folder, end, turn - 1)
-    has_earlier_steps(layout, folder, end, turn - 1)
     decides_a_turn(layout, folder, end, gone, at)
-    prove layout.turns.order[..turn] == layout.turns.order[..turn - 1] + [at]
-    prove steps == if layout.is_step(folder, end, at) { gone + [at] } else { gone }
-    stays_safe(layout.mounts, folder, gone, at)
   }
-}
-
-proof fn stays_safe(mounts: [Mount], folder: [[u8]], gone: [Int], at: Int) {
-  require walk.are_safe(mounts, folder, gone)
-  claim if walk.is_safe(mounts, folder, gone, at) { walk.are_safe(mounts, folder, gone + [at]) }
-
-  prove every done in 0..=gone.size { (gone + [at])[..done] == gone[..done] }
 }
 
 proof fn decides_a_turn(layout: Layout, folder: [[u8]], end: Int, gone: [Int], at: Int) {
@@ -77,30 +62,17 @@ proof fn decides_a_turn(layout: Layout, folder: [[u8]], end: Int, gone: [Int], a
 
   claim if layout.is_step(folder, end, at) { walk.is_safe(layout.mounts, folder, gone, at) }
 
-  children_go_first(layout, folder, end)
-  prove layout.may_be_gone(gone)
   walk_ends_at_earliest(layout, gone, point)
   if walk.is_within(layout.mounts, folder, at) and point.size > 0 {
     if layout.is_step(folder, end, at) {
-      prove layout.is_over(gone, point, at)
       if layout.earliest(gone, point) is some(first) {
         covers_only_if_later(layout, folder, end, at, first)
       }
-
-      prove layout.earliest(gone, point) == at
     } else if layout.is_open[at]
         and folder.size > 0
         and layout.earliest([], folder[..folder.size - 1]) is some(base) {
+      // What holds the folder above is still there, and covers this mount.
       prove layout.is_over(gone, point, base) and base != at
-    }
-  }
-}
-
-proof fn children_go_first(layout: Layout, folder: [[u8]], end: Int) {
-  claim every child in 0..layout.mounts.size {
-    if layout.mounts[child].parent is some(parent) and layout.is_step(folder, end, parent) {
-      layout.is_step(folder, end, child)
-        and layout.turns.turn_of[child] < layout.turns.turn_of[parent]
     }
   }
 }
@@ -113,11 +85,11 @@ proof fn covers_only_if_later(layout: Layout, folder: [[u8]], end: Int, at: Int,
     or layout.turns.turn_of[other] >= layout.turns.turn_of[at]
 
   if layout.mounts[other].point.size < folder.size {
+    // It's over the folder above too, so its turn is no earlier than `end`.
     prove layout.is_over([], folder[..folder.size - 1], other)
   } else if layout.mounts[other].point.size == 0 {
+    // An open mount on `/` is the only top, which has the last turn.
     last = layout.turns.order[layout.mounts.size - 1]
     prove layout.mounts[last].parent is none and other == last
-  } else {
-    prove walk.is_within(layout.mounts, folder, other)
   }
 }

@@ -81,15 +81,4 @@ proof fn takes_a_turn(
   claim are_given(mounts, order.with_item_at(turn, at), after, turn)
   claim are_waiting(mounts, after, rest + children)
   claim are_in_turn_so_far(mounts, after)
-
-  prove waiting.has(at)
-  prove every other in rest {
-    other != at and waiting.has(other) and waits_longer(mounts, turn_of, other, at)
-  }
-
-  prove every other in 0..mounts.size { waiting.has(other) == (other == at or rest.has(other)) }
-  prove every other in 0..mounts.size {
-    parents_turn(mounts, after, other)
-      == if mounts[other].parent == at { turn } else { parents_turn(mounts, turn_of, other) }
-  }
 }
