@@ -21,14 +21,18 @@ pub spec fn is_choice(mounts: [Mount], gone: [Int], path: [[u8]], parent: Int?, 
     and may_take(mounts, gone, at)
 }
 
-pub spec fn next_taken(mounts: [Mount], gone: [Int], path: [[u8]], parent: Int?) -> Int? {
-  range_list(0, mounts.size).find_where(at => {
-    is_choice(mounts, gone, path, parent, at) and every other in 0..mounts.size {
-      if other != at and is_choice(mounts, gone, path, parent, other) {
-        is_preferred(mounts, at, other)
-      }
+pub spec fn is_best(mounts: [Mount], gone: [Int], path: [[u8]], parent: Int?, at: Int) -> Bool {
+  is_choice(mounts, gone, path, parent, at) and every other in 0..mounts.size {
+    if other != at and is_choice(mounts, gone, path, parent, other) {
+      is_preferred(mounts, at, other)
     }
-  })
+  }
+}
+
+pub spec fn next_taken(mounts: [Mount], gone: [Int], path: [[u8]], parent: Int?) -> Int? {
+  claim every at in 0..mounts.size { is_best(mounts, gone, path, parent, at) == (result == at) }
+
+  range_list(0, mounts.size).find_where(at => is_best(mounts, gone, path, parent, at))
 }
 
 pub spec fn walk_from(mounts: [Mount], gone: [Int], path: [[u8]], last: Int?, steps: Int) -> Int? {

@@ -100,18 +100,19 @@ proof fn walk_passes(layout: Layout, gone: [Int], path: [[u8]], holder: Int, at:
   decreases layout.mounts.size - layout.turns.turn_of[at]
   claim holder_of(layout.mounts, gone, path) == holder
 
-  is_taken(layout, gone, path, holder, at)
+  is_best_choice(layout, gone, path, holder, at)
+  prove next_taken(layout.mounts, gone, path, layout.mounts[at].parent) == at
   if layout.mounts[at].parent is some(parent) { walk_passes(layout, gone, path, holder, parent) }
 }
 
 // A sibling that the walk preferred would have had its turn before the holder.
-proof fn is_taken(layout: Layout, gone: [Int], path: [[u8]], holder: Int, at: Int) {
+proof fn is_best_choice(layout: Layout, gone: [Int], path: [[u8]], holder: Int, at: Int) {
   require layout.may_be_gone(gone), layout.earliest(gone, path) == holder
   require layout.is_over(gone, path, at), layout.is_above(at, holder)
 
   spec parent = layout.mounts[at].parent
 
-  claim next_taken(layout.mounts, gone, path, parent) == at
+  claim walk.is_best(layout.mounts, gone, path, parent, at)
 
   only_top_is_unchanged(layout, gone)
   prove is_choice(layout.mounts, gone, path, parent, at)
