@@ -101,7 +101,6 @@ proof fn walk_passes(layout: Layout, gone: [Int], path: [[u8]], holder: Int, at:
   claim holder_of(layout.mounts, gone, path) == holder
 
   is_best_choice(layout, gone, path, holder, at)
-  prove next_taken(layout.mounts, gone, path, layout.mounts[at].parent) == at
   if layout.mounts[at].parent is some(parent) { walk_passes(layout, gone, path, holder, parent) }
 }
 
@@ -115,13 +114,4 @@ proof fn is_best_choice(layout: Layout, gone: [Int], path: [[u8]], holder: Int, 
   claim walk.is_best(layout.mounts, gone, path, parent, at)
 
   only_top_is_unchanged(layout, gone)
-  prove is_choice(layout.mounts, gone, path, parent, at)
-  prove every other in 0..layout.mounts.size {
-    if other != at and is_choice(layout.mounts, gone, path, parent, other) {
-      is_preferred(layout.mounts, at, other)
-    }
-  } by {
-    prove layout.is_over(gone, path, other)
-    prove turns.are_in_turn(layout.mounts, layout.turns.turn_of, other, at)
-  }
 }

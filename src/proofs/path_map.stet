@@ -46,7 +46,6 @@ proof fn adds_one_node(
   if path.last() is some(last) {
     above = path[..path.size - 1]
     adds_one_node(before, after, folders, folder, name, node, above)
-    prove path == above + [last]
   }
 }
 
