@@ -118,8 +118,8 @@ each of these in turn, and the first record that has it is blamed.
 | 4 | `:parent_cycle` | `parent_id` | Parents that never lead to a top |
 | 5 | `:outside_parent` | `mount_point` | A mount point that's neither its parent's nor below it |
 
-`holder` takes time in proportion to its path, however many mounts there are. `hidden` and each
-`unmount_plan` go through the whole list.
+`holder` is a binary search, however high the mounts are stacked. `hidden` and each `unmount_plan` go
+through the whole list.
 
 ## Limits
 - Writing makes a line from the record alone, so reading and then writing loses the other columns and

@@ -10,7 +10,7 @@ import printf
 import ./src/column
 import ./src/layout { Layout }
 import ./src/links
-import ./src/path { Names, names_of, problem_with }
+import ./src/path { names_of, problem_with }
 import ./src/pieces
 import ./src/problem
 import ./src/record
@@ -179,7 +179,7 @@ pub fn Tree.holder<R: Record + Copy>(self, path: [u8]) -> R? fails PathError {
   claim if fails error { is_refusal(path, error) } else { problem_with(path) is none }
   claim if succeeds { identical(result, @mounts.get(holder else -1)) }
 
-  @mounts[try @layout.holder(names_in(path))]
+  @mounts[try @layout.holder(checked_path(path))]
 }
 
 // Returns the mounts that don't hold their own mount point, in list order.
@@ -209,7 +209,7 @@ pub fn Tree.unmount_plan<R: Record + Copy>(self, folder: [u8]) -> Plan<R> fails 
     @are_at(walk.left_of(@layout.mounts, names, steps), result.left)
   }
 
-  plan = @layout.plan(names_in(folder))
+  plan = @layout.plan(checked_path(folder))
   Plan { steps: @records(plan.steps), left: @records(plan.left) }
 }
 
@@ -230,6 +230,6 @@ spec fn is_refusal(path: [u8], error: PathError) -> Bool {
   error.path == path and error.problem == problem_with(path)
 }
 
-fn names_in(given: [u8]) -> Names fails PathError {
+fn checked_path(given: [u8]) -> path.Path fails PathError {
   path.split(given) catch problem { fail PathError { path: given, problem } }
 }

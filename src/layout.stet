@@ -4,7 +4,8 @@
 // at the mount with the earliest turn, among the open ones on the path or above it.
 
 import ./links { Entry, Flaw, Mount, are_linked, fails_check, is_first_flaw, leads_to_top, passes }
-import ./path_map { PathMap }
+import ./path { Path, keys_begin_alike }
+import ./path_map { PathMap, first_among }
 import ./turns { Turns, is_in_turn, is_preferred, no_turn, parents_turn, reaches_down }
 import ./walk { holder_of, is_choice, may_take, next_taken, walk_from }
 
@@ -14,12 +15,14 @@ pub type Layout {
   pub readonly mounts: List<Mount>,
   pub readonly turns: Turns,
   is_open: List<Bool>,
-  holders: PathMap,  // This has the mounts that aren't hidden, by mount point.
+  open_in_turn: List<Int>,
+  points: PathMap,  // This has the mount point of each of those.
 }
   claim is_in_turn(@mounts, @turns.order, @turns.turn_of)
   claim are_nested(@mounts) and are_open(@mounts, @is_open)
-  claim every path: [[u8]] {
-    @holders.deepest(path) == first_over(@mounts, @is_open, @turns.order, [], path)
+  claim @open_in_turn == @turns.order.filter(at => @is_open[at])
+  claim every key: [u8] {
+    @points.first(key) == first_among(@open_in_turn.map(at => @mounts[at].point.key[..]), key)
   }
 
 pub fn Layout.new(entries: [Entry]) -> Layout fails Flaw {
@@ -37,14 +40,15 @@ pub fn Layout.new(entries: [Entry]) -> Layout fails Flaw {
   for at, mount in mounts {
     invariant every earlier in 0..at { not fails_check(entries, earlier, 5) }
 
-    if mount.parent is some(parent) and not mount.point.starts_with(mounts[parent].point) {
+    if mount.parent is some(parent) and not mount.point.is_within(mounts[parent].point) {
       fail Flaw { at, problem: :outside_parent }
     }
   }
 
   is_open = find_open(mounts, in_turn)
-  holders = find_holders(mounts, in_turn, is_open)
-  Layout { mounts, turns: in_turn, is_open, holders }
+  open_in_turn = in_turn.order.filter(at => is_open[at])
+  points = PathMap(open_in_turn.map(at => mounts[at].point.key[..]))
+  Layout { mounts, turns: in_turn, is_open, open_in_turn, points }
 }
 
 // A mount is open if the walk may take it and all of its ancestors, when nothing covers them.
@@ -59,7 +63,7 @@ fn find_open(mounts: [Mount], in_turn: Turns) -> List<Bool> {
       if in_turn.turn_of[done] >= turn { is_open[done] == opens(mounts, is_open, done) }
     }
 
-    is_on_root = mounts[at].point.is_empty()
+    is_on_root = mounts[at].point.depth == 0
     is_open[at] = match mounts[at].parent {
       some(parent) => is_open[parent] and not is_on_root
       none => has_one_top or not is_on_root
@@ -69,31 +73,13 @@ fn find_open(mounts: [Mount], in_turn: Turns) -> List<Bool> {
   is_open
 }
 
-fn find_holders(mounts: [Mount], in_turn: Turns, is_open: [Bool]) -> PathMap {
-  proved require is_in_turn(mounts, in_turn.order, in_turn.turn_of) and is_open.size == mounts.size
-  claim every path: [[u8]] {
-    result.deepest(path) == first_over(mounts, is_open, in_turn.order, [], path)
-  }
-
-  var holders = PathMap()
-  for turn, at in in_turn.order {
-    invariant every path: [[u8]] {
-      holders.deepest(path) == first_over(mounts, is_open, in_turn.order[..turn], [], path)
-    }
-
-    point = mounts[at].point
-    if is_open[at] and holders.nearest(point) is none { holders.put(point, at) }
-  }
-
-  holders
-}
-
-pub fn Layout.holder(self, path: [List<u8>]) -> Int? {
-  claim result == holder_of(@mounts, [], path) and result == @earliest([], path)
+pub fn Layout.holder(self, path: Path) -> Int? {
+  claim result == holder_of(@mounts, [], path.names) and result == @earliest([], path.names)
   claim if result is some(at) { 0 <= at < @mounts.size }
 
-  proof walk_ends_at_earliest(self, [], path)
-  @holders.nearest(path)
+  proof walk_ends_at_earliest(self, [], path.names)
+  proof keys_find_earliest(self, path)
+  @open_in_turn[try @points.find(path.key)]
 }
 
 pub fn Layout.hidden(self) -> List<Int> {
@@ -104,32 +90,29 @@ pub fn Layout.hidden(self) -> List<Int> {
 
 pub data Plan { steps: List<Int>, left: List<Int> }
 
-pub fn Layout.plan(self, folder: [List<u8>]) -> Plan {
-  claim result.steps == walk.steps_of(@mounts, folder, @turns.order)
-  claim result.left == walk.left_of(@mounts, folder, result.steps)
-  claim walk.are_safe(@mounts, folder, result.steps)
+pub fn Layout.plan(self, folder: Path) -> Plan {
+  claim result.steps == walk.steps_of(@mounts, folder.names, @turns.order)
+  claim result.left == walk.left_of(@mounts, folder.names, result.steps)
+  claim walk.are_safe(@mounts, folder.names, result.steps)
 
   // What holds the folder above is never unmounted, so it goes on covering every later turn.
-  base = if folder.is_empty() { none } else { @holder(folder[..folder.size - 1]) }
+  base = if folder.above() is some(above) { @holder(above) } else { none }
   end = if base is some(at) { @turns.turn_of[at] } else { @mounts.size }
-  proof plans_so_far(self, folder, end, @mounts.size)
+  proof plans_so_far(self, folder.names, end, @mounts.size)
 
-  steps = @turns.order.filter(at => @is_inside(at, folder) and @can_go(at, end))
-  prove steps == @steps_before(folder, end, @mounts.size)
-  proof has_earlier_steps(self, folder, end, @mounts.size)
-  Plan { steps, left: @positions().filter(at => @is_inside(at, folder) and not @can_go(at, end)) }
-}
-
-fn Layout.is_inside(self, at: Int, folder: [List<u8>]) -> Bool {
-  proved require 0 <= at < @mounts.size
-
-  @mounts[at].point.starts_with(folder)
+  steps = @turns.order.filter(at => @mounts[at].point.is_within(folder) and @can_go(at, end))
+  prove steps == @steps_before(folder.names, end, @mounts.size)
+  proof has_earlier_steps(self, folder.names, end, @mounts.size)
+  Plan {
+    steps,
+    left: @positions().filter(at => @mounts[at].point.is_within(folder) and not @can_go(at, end)),
+  }
 }
 
 fn Layout.can_go(self, at: Int, end: Int) -> Bool {
   proved require 0 <= at < @mounts.size
 
-  @is_open[at] and @turns.turn_of[at] < end and not @mounts[at].point.is_empty()
+  @is_open[at] and @turns.turn_of[at] < end and @mounts[at].point.depth > 0
 }
 
 fn Layout.positions(self) -> List<Int> {

@@ -1,13 +1,13 @@
 // Finds each mount's parent. A mount is known by its position in the caller's list.
 
 import ./column { Column }
-import ./path { Names, PathProblem }
+import ./path { Path, PathProblem }
 
 // What a tree needs of a record. Two ids have the same bytes just if they're the same number.
 pub data Entry { id: List<u8>, parent_id: List<u8>, mount_point: List<u8> }
 
 // A top has no parent.
-pub data Mount { parent: Int?, point: Names }
+pub data Mount { parent: Int?, point: Path }
 
 // Why a list isn't a tree, in the order that these are checked.
 pub type TreeProblem =
@@ -47,7 +47,8 @@ pub spec fn parent_of(entries: [Entry], at: Int) -> Int? {
 
 pub spec fn are_linked(entries: [Entry], mounts: [Mount]) -> Bool {
   mounts.size == entries.size and every at, mount in mounts {
-    mount.parent == parent_of(entries, at) and mount.point == path.names_of(entries[at].mount_point)
+    mount.parent == parent_of(entries, at)
+      and mount.point.names == path.names_of(entries[at].mount_point)
   }
 }
 
@@ -126,16 +127,18 @@ pub fn link(entries: [Entry]) -> List<Mount> fails Flaw {
   List.filled_by(entries.size, at => Mount { parent: parents[at], point: points[at] })
 }
 
-fn split_points(entries: [Entry]) -> List<Names> fails Flaw {
+fn split_points(entries: [Entry]) -> List<Path> fails Flaw {
   claim if succeeds {
-    passes(entries, 1) and result == entries.map(entry => path.names_of(entry.mount_point))
+    passes(entries, 1)
+      and result.size == entries.size
+      and every at, point in result { point.names == path.names_of(entries[at].mount_point) }
   }
 
   claim if fails flaw {
     flaw.problem is :bad_path(_) and is_blamed(entries, flaw.at, flaw.problem)
   }
 
-  var points = List<Names>()
+  var points = List<Path>()
   for at, entry in entries {
     point = path.split(entry.mount_point) catch problem {
       fail Flaw { at, problem: :bad_path(problem) }

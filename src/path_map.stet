@@ -1,97 +1,84 @@
-// Keeps a value for each of some folders. A call takes time in proportion to its path alone.
+// Finds the first of a list of folders that a path is in, by a binary search. Folders and paths are
+// given by their keys.
 
 part proofs/path_map
 
-type Edges = Map<(Int, List<u8>), Int>
+// `above` is the last of the earlier nodes that this one is in.
+data Node { key: List<u8>, position: Int, above: Int? }
 
-// It's a trie. Node 0 is `/`, and `below` leads from a node and a name to another node.
-pub type PathMap {
-  below: Edges,
-  values: List<Int?>,
-  folders: ProofOnly<List<List<List<u8>>>>,  // This has each node's path.
-}
-  claim @values.size == @folders.size and is_trie(@below, @folders)
+// The nodes are sorted by key. A folder has none if it's in one that's earlier in the list, so the
+// deepest node that a path is in is also the first.
+pub type PathMap { nodes: List<Node> }
+  claim are_nodes(@nodes)
 
-// The value of the deepest folder that's the path or is above it.
-pub spec fn PathMap.deepest(self, path: [[u8]]) -> Int? {
-  @value_at(path) else if path.size == 0 { none } else { @deepest(path[..path.size - 1]) }
+pub spec fn PathMap.first(self, path: [u8]) -> Int? {
+  @nodes[try @nodes.find_last_where(node => node.key.is_prefix_of(path))].position
 }
 
-// The value has gone to just those paths, on or below the folder, that had none.
-pub spec fn is_filled(before: PathMap, after: PathMap, folder: [[u8]], value: Int) -> Bool {
-  every path: [[u8]] {
-    after.deepest(path)
-      == (before.deepest(path) else if folder.is_prefix_of(path) { some(value) } else { none })
-  }
+pub spec fn first_among(folders: [[u8]], path: [u8]) -> Int? {
+  folders.find_where(folder => folder.is_prefix_of(path))
 }
 
-pub fn PathMap.new() -> PathMap {
-  claim every path: [[u8]] { result.deepest(path) is none }
+pub fn PathMap.new(folders: [[u8]]) -> PathMap {
+  claim every path: [u8] { result.first(path) == first_among(folders, path) }
 
-  PathMap { below: Map(), values: [none], folders: proof_only([[]]) }
-}
-
-pub fn PathMap.put(edit self, folder: [List<u8>], value: Int) {
-  claim if (old self).deepest(folder) is none { is_filled(old self, self, folder, value) }
-
-  var node = 0
-  for at, name in folder {
-    invariant every path: [[u8]] { @value_at(path) == (old self).value_at(path) }
-
-    node = @node_below(node, name, proof_only(folder[..at]))
-  }
-
-  proof node_is_its_path(@below, @folders, folder)
-  @values[node] = value
-  proof fills_gaps(old self, self, folder, value)
-}
-
-// Adds the node if it's new.
-fn PathMap.node_below(
-  edit self,
-  node: Int,
-  name: List<u8>,
-  folder: ProofOnly<List<List<u8>>>,
-) -> Int {
-  proved require node_at(@below, folder) == node
-  claim node_at(@below, folder + [name]) == result
-  claim every path: [[u8]] { @value_at(path) == (old self).value_at(path) }
-
-  if @below.get((node, name)) is some(found) { return found }
-
-  proof node_is_its_path(@below, @folders, folder)
-  added = @values.size
-  @below[(node, name)] = added
-  @values.push(none)
-  @folders = proof_only(@folders + [folder + [name]])
-  prove every path: [[u8]] {
-    node_at(@below, path)
-      == if path == folder + [name] { some(added) } else { node_at(old @below, path) }
-  } by {
-    adds_one_node(old @below, @below, old @folders, folder, name, node, path)
-  }
-
-  prove every path: [[u8]] { @value_at(path) == (old self).value_at(path) } by {
-    node_is_its_path(old @below, old @folders, path)
-  }
-
-  added
-}
-
-pub fn PathMap.nearest(self, path: [List<u8>]) -> Int? {
-  claim result == @deepest(path)
-
-  var node = 0, found = @values[0]
-  for at, name in path {
-    invariant node_at(@below, path[..at]) == node and found == @deepest(path[..at])
-
-    node = @below.get((node, name)) else {
-      proof ends_at_a_gap(self, path, at)
-      break
+  var nodes = List<Node>()
+  positions = by_key(folders)
+  for done, position in positions {
+    invariant are_nodes(nodes) and stand_for(nodes, folders, positions[..done])
+    invariant every node in nodes {
+      every later in positions[done..] { node.key <= folders[later] }
     }
 
-    found = @values[node] else found
+    key = folders[position]
+    above = climb(nodes, nodes.size, key)
+    if above is some(at) and nodes[at].position < position { continue }
+    proof adds_a_node(nodes, folders, positions[..done], Node { key, position, above })
+    nodes.push(Node { key, position, above })
   }
 
-  found
+  map = PathMap { nodes }
+  prove every path: [u8] { map.first(path) == first_among(folders, path) } by {
+    deepest_is_first(map, folders, positions, path)
+  }
+
+  map
+}
+
+fn by_key(folders: [[u8]]) -> List<Int> {
+  claim every position in result { 0 <= position < folders.size }
+  claim every position in 0..folders.size { result.has(position) }
+  claim every later in 0..result.size {
+    every earlier in 0..later { folders[result[earlier]] <= folders[result[later]] }
+  }
+
+  List.filled_by(folders.size, position => position).sorted_by(position => folders[position])
+}
+
+pub fn PathMap.find(self, path: [u8]) -> Int? {
+  claim result == @first(path)
+
+  proof is_partitioned(@nodes, path)
+  end = @nodes.partition_point(node => node.key <= path)
+  @nodes[try climb(@nodes, end, path)].position
+}
+
+// Returns the last node that the path is in. Those before `end` are the ones not sorted after it.
+fn climb(nodes: [Node], end: Int, path: [u8]) -> Int? {
+  proved require are_nodes(nodes) and 0 <= end <= nodes.size
+  proved require every at in 0..nodes.size { (nodes[at].key <= path) == (at < end) }
+  claim is_last_over(nodes, nodes.size, path, result)
+
+  proof folders_sort_first(nodes, path)
+  var at = end - 1
+  while at >= 0 and not path.starts_with(nodes[at].key) {
+    invariant -1 <= at < end
+      and every later in at + 1..nodes.size { not nodes[later].key.is_prefix_of(path) }
+    decreases at + 1
+
+    proof skips_no_folder(nodes, at, path)
+    at = nodes[at].above else -1
+  }
+
+  if at < 0 { none } else { at }
 }

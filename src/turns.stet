@@ -11,8 +11,8 @@ pub data Turns { order: List<Int>, turn_of: List<Int> }
 pub const no_turn = -1
 
 pub spec fn is_preferred(mounts: [Mount], one: Int, other: Int) -> Bool {
-  mounts[one].point.size < mounts[other].point.size
-    or (mounts[one].point.size == mounts[other].point.size and one > other)
+  mounts[one].point.depth < mounts[other].point.depth
+    or (mounts[one].point.depth == mounts[other].point.depth and one > other)
 }
 
 // The tops are taken to have one parent, whose turn is after all the others.
@@ -105,5 +105,5 @@ fn by_preference(mounts: [Mount]) -> List<Int> {
   claim is_by_preference(mounts, result) and every at in 0..mounts.size { result.has(at) }
 
   all = List.filled_by(mounts.size, at => at)
-  all.sorted_by(at => (mounts[at].point.size, -at))
+  all.sorted_by(at => (mounts[at].point.depth, -at))
 }

@@ -6,7 +6,7 @@ import ./turns { is_preferred }
 
 // A mount on `/` is never taken unless it's the only top.
 pub spec fn may_take(mounts: [Mount], gone: [Int], at: Int) -> Bool {
-  mounts[at].point.size > 0
+  mounts[at].point.depth > 0
     or (mounts[at].parent is none and every other in 0..mounts.size {
       other == at or mounts[other].parent is not none or gone.has(other)
     })
@@ -17,7 +17,7 @@ pub spec fn is_choice(mounts: [Mount], gone: [Int], path: [[u8]], parent: Int?, 
   0 <= at < mounts.size
     and not gone.has(at)
     and mounts[at].parent == parent
-    and mounts[at].point.is_prefix_of(path)
+    and mounts[at].point.names.is_prefix_of(path)
     and may_take(mounts, gone, at)
 }
 
@@ -47,7 +47,7 @@ pub spec fn holder_of(mounts: [Mount], gone: [Int], path: [[u8]]) -> Int? {
 }
 
 pub spec fn holds_own_point(mounts: [Mount], gone: [Int], at: Int) -> Bool {
-  0 <= at < mounts.size and holder_of(mounts, gone, mounts[at].point) == at
+  0 <= at < mounts.size and holder_of(mounts, gone, mounts[at].point.names) == at
 }
 
 pub spec fn hidden_of(mounts: [Mount]) -> [Int] {
@@ -55,7 +55,7 @@ pub spec fn hidden_of(mounts: [Mount]) -> [Int] {
 }
 
 pub spec fn is_within(mounts: [Mount], folder: [[u8]], at: Int) -> Bool {
-  0 <= at < mounts.size and folder.is_prefix_of(mounts[at].point)
+  0 <= at < mounts.size and folder.is_prefix_of(mounts[at].point.names)
 }
 
 // The steps for a folder, once the mounts in `order` have had their turns.
@@ -64,7 +64,7 @@ pub spec fn steps_of(mounts: [Mount], folder: [[u8]], order: [Int]) -> [Int] {
   gone = steps_of(mounts, folder, order[..order.size - 1])
   is_step = is_within(mounts, folder, at)
     and holds_own_point(mounts, gone, at)
-    and mounts[at].point.size > 0
+    and mounts[at].point.depth > 0
   if is_step { gone + [at] } else { gone }
 }
 

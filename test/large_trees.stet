@@ -36,6 +36,12 @@ fn side_by_side() -> Bool {
     and goes_from_last_to_second(tree)
 }
 
+fn deep_and_apart() -> Bool {
+  names = "/a".repeat(100)
+  tree = tree_of(id => Mount { mount_id: id, parent_id: 1, mount_point: "/m/{id}{names}" })
+  tree.hidden().is_empty() and goes_from_last_to_second(tree)
+}
+
 fn siblings_on_one_point() -> Bool {
   tree = tree_of(id => Mount { mount_id: id, parent_id: 1, mount_point: "/m" })
   ids_of(tree.hidden()) == ids_up_to(default_mount_max - 1) and goes_from_last_to_second(tree)
@@ -79,6 +85,7 @@ fn main() -> u8 {
   results = [
     passes("stacked", stacked),
     passes("side by side", side_by_side),
+    passes("deep and apart", deep_and_apart),
     passes("siblings on one point", siblings_on_one_point),
     passes("one long cycle", one_long_cycle),
     passes("huge paths", huge_paths),

@@ -5,7 +5,7 @@ part of layout
 spec fn are_nested(mounts: [Mount]) -> Bool {
   every mount in mounts {
     if mount.parent is some(parent) {
-      mounts.get(parent) is some(above) and above.point.is_prefix_of(mount.point)
+      mounts.get(parent) is some(above) and above.point.names.is_prefix_of(mount.point.names)
     }
   }
 }
@@ -23,7 +23,7 @@ spec fn is_over(mounts: [Mount], is_open: [Bool], gone: [Int], path: [[u8]], at:
   0 <= at < mounts.size
     and is_open.get(at) == true
     and not gone.has(at)
-    and mounts[at].point.is_prefix_of(path)
+    and mounts[at].point.names.is_prefix_of(path)
 }
 
 spec fn first_over(
@@ -55,7 +55,7 @@ spec fn Layout.earliest(self, gone: [Int], path: [[u8]]) -> Int? {
 spec fn Layout.may_be_gone(self, gone: [Int]) -> Bool {
   every at in 0..@mounts.size {
     (if gone.has(at) {
-      @mounts[at].point.size > 0 and @turns.turn_of[at] < @mounts.size - 1
+      @mounts[at].point.depth > 0 and @turns.turn_of[at] < @mounts.size - 1
     }) and if @mounts[at].parent is some(parent) and gone.has(parent) { gone.has(at) }
   }
 }
@@ -76,6 +76,13 @@ proof fn walk_ends_at_earliest(layout: Layout, gone: [Int], path: [[u8]]) {
   claim holder_of(layout.mounts, gone, path) == layout.earliest(gone, path)
 
   found = layout.earliest(gone, path)
+
+  // The walk goes no further, since a child that it could take would have an earlier turn.
+  prove next_taken(layout.mounts, gone, path, found) is none by {
+    only_top_is_unchanged(layout, gone)
+    prove every at in 0..layout.mounts.size { not is_choice(layout.mounts, gone, path, found, at) }
+  }
+
   if found is some(holder) { walk_passes(layout, gone, path, holder, holder) }
 }
 
@@ -114,4 +121,40 @@ proof fn is_best_choice(layout: Layout, gone: [Int], path: [[u8]], holder: Int, 
   claim walk.is_best(layout.mounts, gone, path, parent, at)
 
   only_top_is_unchanged(layout, gone)
+}
+
+proof fn keys_find_earliest(layout: Layout, path: Path) {
+  claim if layout.points.first(path.key) is some(found) {
+    0 <= found < layout.open_in_turn.size
+      and layout.earliest([], path.names) == layout.open_in_turn[found]
+  } else {
+    layout.earliest([], path.names) is none
+  }
+
+  prove every at in 0..layout.mounts.size {
+    layout.mounts[at].point.key.is_prefix_of(path.key)
+      == layout.mounts[at].point.names.is_prefix_of(path.names)
+  } by {
+    keys_begin_alike(layout.mounts[at].point, path)
+  }
+
+  prove layout.points.first(path.key)
+    == layout.open_in_turn.find_where(at => layout.mounts[at].point.names.is_prefix_of(path.names))
+
+  finds_among_open(layout.mounts, layout.is_open, layout.turns.order, path)
+}
+
+proof fn finds_among_open(mounts: [Mount], is_open: [Bool], order: [Int], path: Path) {
+  require is_open.size == mounts.size, every at in order { 0 <= at < mounts.size }
+
+  spec open = order.filter(at => is_open[at])
+
+  claim first_over(mounts, is_open, order, [], path.names)
+    == open
+      .find_where(at => mounts[at].point.names.is_prefix_of(path.names))
+      .map(found => open[found])
+
+  if order.size > 0 {
+    finds_among_open(mounts, is_open, order[..order.size - 1], path)
+  }
 }

@@ -1,93 +1,90 @@
-// Each node of the trie has one path, so a change at one folder leaves the others alone.
+// All that's in a folder is sorted just after it, so climbing from a neighbor misses no folder.
 
 part of path_map
 
-spec fn is_trie(below: Edges, folders: [[[u8]]]) -> Bool {
-  folders.size > 0 and folders[0].size == 0 and every edge, node in below {
-    0 <= edge.0 < folders.size
-      and 0 < node < folders.size
-      and folders[node] == folders[edge.0] + [edge.1]
-  }
+// `found` is the last node before `end` that the path is in.
+spec fn is_last_over(nodes: [Node], end: Int, path: [u8], found: Int?) -> Bool {
+  end <= nodes.size
+    and (if found is some(at) { 0 <= at < end and nodes[at].key.is_prefix_of(path) })
+    and every later in (found else -1) + 1..end { not nodes[later].key.is_prefix_of(path) }
 }
 
-spec fn node_at(below: Edges, path: [[u8]]) -> Int? {
-  name = path.last() else return 0
-  below.get((try node_at(below, path[..path.size - 1]), name))
-}
-
-spec fn PathMap.value_at(self, path: [[u8]]) -> Int? { try @values.get(try node_at(@below, path)) }
-
-proof fn node_is_its_path(below: Edges, folders: [[[u8]]], path: [[u8]]) {
-  require is_trie(below, folders)
-  claim if node_at(below, path) is some(node) { 0 <= node < folders.size and folders[node] == path }
-
-  if path.size > 0 { node_is_its_path(below, folders, path[..path.size - 1]) }
-}
-
-proof fn adds_one_node(
-  before: Edges,
-  after: Edges,
-  folders: [[[u8]]],
-  folder: [[u8]],
-  name: List<u8>,
-  node: Int,
-  path: [[u8]],
-) {
-  require is_trie(before, folders), node_at(before, folder) == node, not before.has((node, name))
-  require after.get((node, name)) == folders.size
-  require every edge: (Int, List<u8>) {
-    edge == (node, name) or after.get(edge) == before.get(edge)
-  }
-
-  claim node_at(after, path)
-    == if path == folder + [name] { some(folders.size) } else { node_at(before, path) }
-
-  node_is_its_path(before, folders, folder)
-  if path.last() is some(last) {
-    above = path[..path.size - 1]
-    adds_one_node(before, after, folders, folder, name, node, above)
-  }
-}
-
-spec fn is_set(before: PathMap, after: PathMap, folder: [[u8]], value: Int, path: [[u8]]) -> Bool {
-  after.value_at(path) == if path == folder { some(value) } else { before.value_at(path) }
-}
-
-spec fn has_one_more(before: PathMap, after: PathMap, folder: [[u8]], value: Int) -> Bool {
-  every path: [[u8]] { is_set(before, after, folder, value, path) }
-}
-
-proof fn fills_gaps(before: PathMap, after: PathMap, folder: [[u8]], value: Int) {
-  require has_one_more(before, after, folder, value)
-  claim if before.deepest(folder) is none { is_filled(before, after, folder, value) }
-
-  if before.deepest(folder) is none {
-    prove every path: [[u8]] {
-      after.deepest(path)
-        == (before.deepest(path) else if folder.is_prefix_of(path) { some(value) } else { none })
-    } by {
-      fills_gap(before, after, folder, value, path)
+spec fn are_nodes(nodes: [Node]) -> Bool {
+  every at, node in nodes {
+    is_last_over(nodes, at, node.key, node.above) and every earlier in 0..at {
+      nodes[earlier].key <= node.key
+        and if nodes[earlier].key.is_prefix_of(node.key) {
+          node.position <= nodes[earlier].position
+        }
     }
   }
 }
 
-proof fn fills_gap(before: PathMap, after: PathMap, folder: [[u8]], value: Int, path: [[u8]]) {
-  require before.deepest(folder) is none
-  require every size in 0..=path.size { is_set(before, after, folder, value, path[..size]) }
-  claim after.deepest(path)
-    == (before.deepest(path) else if folder.is_prefix_of(path) { some(value) } else { none })
-
-  prove is_set(before, after, folder, value, path[..path.size])
-
-  if path.size > 0 {
-    above = path[..path.size - 1]
-    fills_gap(before, after, folder, value, above)
+// Each node is a folder, and each folder that's done is in a node that's no later in the list.
+spec fn stand_for(nodes: [Node], folders: [[u8]], done: [Int]) -> Bool {
+  (every node in nodes { folders.get(node.position) == node.key }) and every position in done {
+    0 <= position < folders.size and any node in nodes {
+      node.position <= position and node.key.is_prefix_of(folders[position])
+    }
   }
 }
 
-proof fn ends_at_a_gap(map: PathMap, path: [[u8]], at: Int) {
-  require 0 <= at < path.size, node_at(map.below, path[..at + 1]) is none
-  claim node_at(map.below, path) is none and map.deepest(path) == map.deepest(path[..at])
+proof fn folder_sorts_first(folder: [u8], path: [u8]) {
+  claim if folder.is_prefix_of(path) { folder <= path }
+}
 
-  if at + 1 < path.size { ends_at_a_gap(map, path[..path.size - 1], at) }
+proof fn folder_has_all_between(folder: [u8], between: [u8], path: [u8]) {
+  require folder.is_prefix_of(path), folder <= between, between <= path
+  claim folder.is_prefix_of(between)
+}
+
+proof fn folders_sort_first(nodes: [Node], path: [u8]) {
+  claim every node in nodes {
+    if node.key.is_prefix_of(path) { node.key <= path }
+  } by {
+    folder_sorts_first(node.key, path)
+  }
+}
+
+proof fn is_partitioned(nodes: [Node], path: [u8]) {
+  require are_nodes(nodes)
+  claim nodes.is_partitioned(node => node.key <= path)
+}
+
+proof fn skips_no_folder(nodes: [Node], at: Int, path: [u8]) {
+  require are_nodes(nodes), 0 <= at < nodes.size, nodes[at].key <= path
+  claim every earlier in 0..at {
+    if nodes[earlier].key.is_prefix_of(path) { nodes[earlier].key.is_prefix_of(nodes[at].key) }
+  } by {
+    folder_has_all_between(nodes[earlier].key, nodes[at].key, path)
+  }
+}
+
+proof fn adds_a_node(nodes: [Node], folders: [[u8]], done: [Int], node: Node) {
+  require are_nodes(nodes), stand_for(nodes, folders, done), folders.get(node.position) == node.key
+  require is_last_over(nodes, nodes.size, node.key, node.above),
+    every earlier in nodes { earlier.key <= node.key }
+  require if node.above is some(at) { node.position <= nodes[at].position }
+  claim are_nodes(nodes + [node])
+  claim stand_for(nodes + [node], folders, done + [node.position])
+
+  if node.above is some(at) { skips_no_folder(nodes, at, node.key) }
+  prove (nodes + [node])[nodes.size].key.is_prefix_of(node.key)
+  prove every at in 0..nodes.size { (nodes + [node])[at] == nodes[at] }
+}
+
+proof fn deepest_is_first(map: PathMap, folders: [[u8]], done: [Int], path: [u8]) {
+  require stand_for(map.nodes, folders, done),
+    every position in 0..folders.size { done.has(position) }
+  claim map.first(path) == first_among(folders, path)
+
+  folders_sort_first(map.nodes, path)
+  if map.nodes.find_last_where(node => node.key.is_prefix_of(path)) is some(at) {
+    skips_no_folder(map.nodes, at, path)
+  }
+
+  if first_among(folders, path) is some(position) {
+    prove done.has(position)
+    prove any node in map.nodes { node.position <= position and node.key.is_prefix_of(path) }
+  }
 }

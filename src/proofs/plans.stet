@@ -12,7 +12,7 @@ spec fn Layout.is_step(self, folder: [[u8]], end: Int, at: Int) -> Bool {
   walk.is_within(@mounts, folder, at)
     and @is_open[at]
     and @turns.turn_of[at] < end
-    and @mounts[at].point.size > 0
+    and @mounts[at].point.depth > 0
 }
 
 spec fn Layout.steps_before(self, folder: [[u8]], end: Int, turn: Int) -> [Int] {
@@ -54,7 +54,7 @@ proof fn decides_a_turn(layout: Layout, folder: [[u8]], end: Int, gone: [Int], a
   require 0 <= at < layout.mounts.size, end == layout.end_for(folder)
   require layout.are_earlier_steps(folder, end, layout.turns.turn_of[at], gone)
 
-  spec point = layout.mounts[at].point
+  spec point = layout.mounts[at].point.names
 
   claim if walk.is_within(layout.mounts, folder, at) and point.size > 0 {
     walk.holds_own_point(layout.mounts, gone, at) == layout.is_step(folder, end, at)
@@ -80,14 +80,14 @@ proof fn decides_a_turn(layout: Layout, folder: [[u8]], end: Int, gone: [Int], a
 // An open mount over a step's mount point is a step too, or else has a later turn.
 proof fn covers_only_if_later(layout: Layout, folder: [[u8]], end: Int, at: Int, other: Int) {
   require end == layout.end_for(folder), layout.is_step(folder, end, at)
-  require layout.is_over([], layout.mounts[at].point, other)
+  require layout.is_over([], layout.mounts[at].point.names, other)
   claim layout.is_step(folder, end, other)
     or layout.turns.turn_of[other] >= layout.turns.turn_of[at]
 
-  if layout.mounts[other].point.size < folder.size {
+  if layout.mounts[other].point.depth < folder.size {
     // It's over the folder above too, so its turn is no earlier than `end`.
     prove layout.is_over([], folder[..folder.size - 1], other)
-  } else if layout.mounts[other].point.size == 0 {
+  } else if layout.mounts[other].point.depth == 0 {
     // An open mount on `/` is the only top, which has the last turn.
     last = layout.turns.order[layout.mounts.size - 1]
     prove layout.mounts[last].parent is none and other == last

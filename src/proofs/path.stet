@@ -1,0 +1,59 @@
+// Keys compare just as whole names do.
+
+part of path
+
+spec fn key_of(names: [[u8]]) -> [u8] { names.flat_map(name => name + ['/']) }
+
+spec fn have_no_slash(names: [[u8]]) -> Bool {
+  every name in names { not name.has('/') }
+}
+
+pub proof fn keys_begin_alike(folder: Path, path: Path) {
+  claim folder.key.is_prefix_of(path.key) == folder.names.is_prefix_of(path.names)
+
+  begin_alike(folder.names, path.names)
+}
+
+proof fn begin_alike(folder: [[u8]], path: [[u8]]) {
+  require have_no_slash(folder), have_no_slash(path)
+  claim key_of(folder).is_prefix_of(key_of(path)) == folder.is_prefix_of(path)
+
+  if folder.size > 0 { begins_with_first_name(folder) }
+  if folder.size > 0 and path.size > 0 {
+    begins_with_first_name(path)
+    begin_alike(folder[1..], path[1..])
+    slash_ends_the_name(folder[0], key_of(folder[1..]), path[0], key_of(path[1..]))
+    prove folder.is_prefix_of(path)
+      == (folder[0] == path[0] and folder[1..].is_prefix_of(path[1..]))
+  }
+}
+
+proof fn slash_ends_the_name(name: [u8], rest: [u8], other: [u8], others_rest: [u8]) {
+  require not name.has('/'), not other.has('/')
+
+  spec short = name + ['/'] + rest
+  spec long = other + ['/'] + others_rest
+
+  claim short.is_prefix_of(long) == (name == other and rest.is_prefix_of(others_rest))
+
+  prove short[name.size] == '/' and long[other.size] == '/'
+  prove if short.is_prefix_of(long) { name.size == other.size }
+}
+
+proof fn begins_with_first_name(names: [[u8]]) {
+  require names.size > 0
+  claim key_of(names) == names[0] + ['/'] + key_of(names[1..])
+
+  prove names == [names[0]] + names[1..]
+}
+
+proof fn ends_with_last_name(names: [[u8]]) {
+  require names.size > 0
+
+  spec front = key_of(names[..names.size - 1])
+
+  claim key_of(names) == front + names[names.size - 1] + ['/']
+  claim front.size == 0 or front[front.size - 1] == '/'
+
+  if names.size > 1 { ends_with_last_name(names[..names.size - 1]) }
+}
