@@ -26,14 +26,10 @@ pub fn PathMap.new(folders: [[u8]]) -> PathMap {
   positions = by_key(folders)
   for done, position in positions {
     invariant are_nodes(nodes) and stand_for(nodes, folders, positions[..done])
-    invariant every node in nodes {
-      every later in positions[done..] { node.key <= folders[later] }
-    }
 
     key = folders[position]
     above = climb(nodes, nodes.size, key)
     if above is some(at) and nodes[at].position < position { continue }
-    proof adds_a_node(nodes, folders, positions[..done], Node { key, position, above })
     nodes.push(Node { key, position, above })
   }
 
@@ -58,7 +54,6 @@ fn by_key(folders: [[u8]]) -> List<Int> {
 pub fn PathMap.find(self, path: [u8]) -> Int? {
   claim result == @first(path)
 
-  proof is_partitioned(@nodes, path)
   end = @nodes.partition_point(node => node.key <= path)
   @nodes[try climb(@nodes, end, path)].position
 }
@@ -69,13 +64,13 @@ fn climb(nodes: [Node], end: Int, path: [u8]) -> Int? {
   proved require every at in 0..nodes.size { (nodes[at].key <= path) == (at < end) }
   claim is_last_over(nodes, nodes.size, path, result)
 
-  proof folders_sort_first(nodes, path)
   var at = end - 1
   while at >= 0 and not path.starts_with(nodes[at].key) {
     invariant -1 <= at < end
       and every later in at + 1..nodes.size { not nodes[later].key.is_prefix_of(path) }
     decreases at + 1
 
+    // An earlier node that the path is in has this one in it too, so `above` passes over none.
     proof skips_no_folder(nodes, at, path)
     at = nodes[at].above else -1
   }

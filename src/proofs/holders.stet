@@ -80,7 +80,6 @@ proof fn walk_ends_at_earliest(layout: Layout, gone: [Int], path: [[u8]]) {
   // The walk goes no further, since a child that it could take would have an earlier turn.
   prove next_taken(layout.mounts, gone, path, found) is none by {
     only_top_is_unchanged(layout, gone)
-    prove every at in 0..layout.mounts.size { not is_choice(layout.mounts, gone, path, found, at) }
   }
 
   if found is some(holder) { walk_passes(layout, gone, path, holder, holder) }

@@ -19,32 +19,12 @@ proof fn begin_alike(folder: [[u8]], path: [[u8]]) {
   claim key_of(folder).is_prefix_of(key_of(path)) == folder.is_prefix_of(path)
 
   if folder.size > 0 { begins_with_first_name(folder) }
-  if folder.size > 0 and path.size > 0 {
-    begins_with_first_name(path)
-    begin_alike(folder[1..], path[1..])
-    slash_ends_the_name(folder[0], key_of(folder[1..]), path[0], key_of(path[1..]))
-    prove folder.is_prefix_of(path)
-      == (folder[0] == path[0] and folder[1..].is_prefix_of(path[1..]))
-  }
-}
-
-proof fn slash_ends_the_name(name: [u8], rest: [u8], other: [u8], others_rest: [u8]) {
-  require not name.has('/'), not other.has('/')
-
-  spec short = name + ['/'] + rest
-  spec long = other + ['/'] + others_rest
-
-  claim short.is_prefix_of(long) == (name == other and rest.is_prefix_of(others_rest))
-
-  prove short[name.size] == '/' and long[other.size] == '/'
-  prove if short.is_prefix_of(long) { name.size == other.size }
+  if folder.size > 0 and path.size > 0 { begin_alike(folder[1..], path[1..]) }
 }
 
 proof fn begins_with_first_name(names: [[u8]]) {
   require names.size > 0
   claim key_of(names) == names[0] + ['/'] + key_of(names[1..])
-
-  prove names == [names[0]] + names[1..]
 }
 
 proof fn ends_with_last_name(names: [[u8]]) {

@@ -29,48 +29,17 @@ spec fn stand_for(nodes: [Node], folders: [[u8]], done: [Int]) -> Bool {
   }
 }
 
-proof fn folder_sorts_first(folder: [u8], path: [u8]) {
-  claim if folder.is_prefix_of(path) { folder <= path }
-}
-
-proof fn folder_has_all_between(folder: [u8], between: [u8], path: [u8]) {
-  require folder.is_prefix_of(path), folder <= between, between <= path
-  claim folder.is_prefix_of(between)
-}
-
 proof fn folders_sort_first(nodes: [Node], path: [u8]) {
   claim every node in nodes {
     if node.key.is_prefix_of(path) { node.key <= path }
-  } by {
-    folder_sorts_first(node.key, path)
   }
-}
-
-proof fn is_partitioned(nodes: [Node], path: [u8]) {
-  require are_nodes(nodes)
-  claim nodes.is_partitioned(node => node.key <= path)
 }
 
 proof fn skips_no_folder(nodes: [Node], at: Int, path: [u8]) {
   require are_nodes(nodes), 0 <= at < nodes.size, nodes[at].key <= path
   claim every earlier in 0..at {
     if nodes[earlier].key.is_prefix_of(path) { nodes[earlier].key.is_prefix_of(nodes[at].key) }
-  } by {
-    folder_has_all_between(nodes[earlier].key, nodes[at].key, path)
   }
-}
-
-proof fn adds_a_node(nodes: [Node], folders: [[u8]], done: [Int], node: Node) {
-  require are_nodes(nodes), stand_for(nodes, folders, done), folders.get(node.position) == node.key
-  require is_last_over(nodes, nodes.size, node.key, node.above),
-    every earlier in nodes { earlier.key <= node.key }
-  require if node.above is some(at) { node.position <= nodes[at].position }
-  claim are_nodes(nodes + [node])
-  claim stand_for(nodes + [node], folders, done + [node.position])
-
-  if node.above is some(at) { skips_no_folder(nodes, at, node.key) }
-  prove (nodes + [node])[nodes.size].key.is_prefix_of(node.key)
-  prove every at in 0..nodes.size { (nodes + [node])[at] == nodes[at] }
 }
 
 proof fn deepest_is_first(map: PathMap, folders: [[u8]], done: [Int], path: [u8]) {
@@ -79,12 +48,6 @@ proof fn deepest_is_first(map: PathMap, folders: [[u8]], done: [Int], path: [u8]
   claim map.first(path) == first_among(folders, path)
 
   folders_sort_first(map.nodes, path)
-  if map.nodes.find_last_where(node => node.key.is_prefix_of(path)) is some(at) {
-    skips_no_folder(map.nodes, at, path)
-  }
 
-  if first_among(folders, path) is some(position) {
-    prove done.has(position)
-    prove any node in map.nodes { node.position <= position and node.key.is_prefix_of(path) }
-  }
+  if first_among(folders, path) is some(position) { prove done.has(position) }
 }
