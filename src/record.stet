@@ -1,6 +1,5 @@
 // Walks a caller's record, and pairs each of its fields with a column.
 
-import arrays
 import type_parts { Refused, Unmet }
 import ./cells { Cells }
 import ./column { Column }
@@ -172,10 +171,15 @@ fn needed_by_tree(bound: [Binding]) -> [Column; 3] fails Refused {
 
 // A cell spells a number in just one way, whatever its type, so ids can be compared by their cells.
 pub fn entry<R: Record>(record: R) -> Entry {
+  [id, parent_id, point] = tree_columns<R>
   written = record.to_cells()
-  [id, parent_id, point] = arrays.map(tree_columns<R>, column => {
-    written[Int(column)] else panic("only a tag's field can have no cell")
-  })
+  Entry {
+    id: cell_in(written, id),
+    parent_id: cell_in(written, parent_id),
+    mount_point: octal.unescape(cell_in(written, point)),
+  }
+}
 
-  Entry { id, parent_id, mount_point: octal.unescape(point) }
+fn cell_in(written: Cells, column: Column) -> List<u8> {
+  written[Int(column)] else panic("only a tag's field can have no cell")
 }
