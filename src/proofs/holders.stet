@@ -147,11 +147,13 @@ proof fn finds_among_open(mounts: [Mount], is_open: [Bool], order: [Int], path: 
   require is_open.size == mounts.size, every at in order { 0 <= at < mounts.size }
 
   spec open = order.filter(at => is_open[at])
+  spec first = first_over(mounts, is_open, order, [], path.names)
 
-  claim first_over(mounts, is_open, order, [], path.names)
-    == open
-      .find_where(at => mounts[at].point.names.is_prefix_of(path.names))
-      .map(found => open[found])
+  claim if open.find_where(at => mounts[at].point.names.is_prefix_of(path.names)) is some(found) {
+    first == open[found]
+  } else {
+    first is none
+  }
 
   if order.size > 0 {
     finds_among_open(mounts, is_open, order[..order.size - 1], path)
