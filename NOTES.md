@@ -1,5 +1,10 @@
 # Notes
 
+## Open question
+- Is this how you want the two options `mpol=bind:0` and `2-3` written? Joined by a comma they'd read back
+  as one policy, against rule 1, and the ticket doesn't cover that. So a node that's an option of its own,
+  just after a policy, has its first digit escaped: `mpol=bind:0,\062-3`.
+
 ## Rules that must always hold
 1. A record that I write reads back as the same record, whatever bytes its options hold.
 2. Spaces, tabs, newlines and backslashes in a path are written as three-digit octal escapes, so no
@@ -13,6 +18,8 @@
 7. If I follow a plan, each step's mount point leads to that very mount, which has no children left and
    is inside the folder.
 8. No list or path crashes or hangs my program, even with 100,000 mounts, stacked or side by side.
+9. A node list that the kernel prints is read as part of its memory policy, whole.
+10. A part that isn't a node, such as `noswap`, is never taken into a policy.
 
 ## Other rules
 - Every line needs all of its columns, but only the values that the record has fields for are checked.
@@ -26,8 +33,8 @@
 - A number may have a sign or leading zeros. A negative one is accepted if the field's type allows it.
 - A backslash that begins no escape stands for itself.
 - A value that's just `-` is written as `\055`, so a written line has only one lone dash.
-- In a list of options, commas and double quotes are written as escapes. A comma at the end of the
-  column begins no option.
+- In a list of options, double quotes are written as escapes, and so are commas, except those between a
+  policy's nodes. A comma at the end of the column begins no option.
 - A quoted SELinux `context`, `fscontext`, `defcontext` or `rootcontext` is one option, commas and all.
   Its second quote has to end the option. Otherwise it's split like any other text.
 - A record can't `skip` a field, or have two fields for one column.
