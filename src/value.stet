@@ -6,6 +6,7 @@ import ./integer { Integer }
 import ./octal
 import ./options
 import ./pieces
+import ./policy { is_node, is_policy }
 import ./problem { Problem, Range }
 import ./rules
 
@@ -171,7 +172,14 @@ every other Option is Item {
 
   fn write_list(items: [Self]) -> List<u8> {
     proof options_are_a_word(items)
-    pieces.join(items.map(item => write_bytes(item.to_bytes(), reserved_in_option)), ',')
+    words = List.filled_by(
+      items.size,
+      at => write_option(
+        items[at].to_bytes(),
+        previous: if at > 0 { items[at - 1].to_bytes() } else { [] },
+      ),
+    )
+    pieces.join(words, ',')
   }
 
   fn read_list(word: [u8]) -> List<Self> fails Problem { read_options<Self>(word) }
@@ -180,7 +188,29 @@ every other Option is Item {
 const reserved_in_option = `,"`
 
 pub spec fn option_words<T: Option>(items: [T]) -> [[u8]] {
-  items.map(item => word_of_bytes(item.to_bytes(), reserved_in_option))
+  range_list(0, items.size).map(
+    at => word_of_option(items[at].to_bytes(), if at > 0 { items[at - 1].to_bytes() } else { [] })
+  )
+}
+
+spec fn word_of_option(option: [u8], previous: [u8]) -> [u8] {
+  if is_node(option) and is_policy(previous) {
+    octal.escaped(option[..1], option[..1]) + option[1..]
+  } else {
+    word_of_bytes(option, reserved_in_option)
+  }
+}
+
+// `previous` is the option before this one, or empty if this is the first.
+fn write_option(option: [u8], previous: [u8]) -> List<u8> {
+  claim result == word_of_option(option, previous)
+
+  if policy.matches_node(option) and policy.matches(previous) {
+    // With its first digit escaped, it can't be read back as one of that policy's nodes.
+    octal.escape(option[..1], option[..1]) + option[1..]
+  } else {
+    write_bytes(option, reserved_in_option)
+  }
 }
 
 pub proof fn options_are_a_word<T: Option>(items: [T]) {

@@ -1,0 +1,34 @@
+// A memory policy, whose list of nodes tmpfs prints with bare commas, as in `mpol=bind:0,2-3`.
+
+spec fn is_number(bytes: [u8]) -> Bool {
+  bytes.size > 0 and every byte in bytes { '0' <= byte <= '9' }
+}
+
+// A node is a number, or two that are joined by one dash.
+pub spec fn is_node(bytes: [u8]) -> Bool {
+  (first, rest) = bytes.cut('-')
+  is_number(first) and if rest is some(last) { is_number(last) }
+}
+
+pub spec fn is_policy(option: [u8]) -> Bool {
+  option.starts_with("mpol=")
+    and option.cut(':').1 is some(nodes)
+    and every node in nodes.parts(',') { is_node(node) }
+}
+
+pub fn matches_node(bytes: [u8]) -> Bool {
+  claim result == is_node(bytes)
+
+  dash = bytes.find('-') else return is_digits(bytes)
+  is_digits(bytes[..dash]) and is_digits(bytes[dash + 1..])
+}
+
+fn is_digits(bytes: [u8]) -> Bool { not bytes.is_empty() and bytes.all(byte => byte.is_digit()) }
+
+pub fn matches(option: [u8]) -> Bool {
+  claim result == is_policy(option)
+
+  if not option.starts_with("mpol=") { return false }
+  colon = option.find(':') else return false
+  option[colon + 1..].split(',').all(node => matches_node(node))
+}

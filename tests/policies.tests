@@ -1,0 +1,97 @@
+// A memory policy, whose nodes are separated by bare commas.
+
+import mountinfo { read_line, write_line }
+
+data Mount<Option> {
+  mount_id: Int,
+  parent_id: Int,
+  major: Int,
+  minor: Int,
+  root: Text,
+  mount_point: Text,
+  options: List<Option>,
+  shared: Int?,
+  master: Int?,
+  propagate_from: Int?,
+  unbindable: Bool,
+  fs_type: Text,
+  source: Text,
+  super_options: List<Option>,
+}
+
+fn line_with(column: Str) -> Text { "36 35 0:40 / /scratch rw - tmpfs tmpfs {column}" }
+
+fn mount_with(column: Str) -> Mount<Text> { read_line<Mount<Text>>(line_with(column)) }
+
+fn options_in(column: Str) -> List<Text> { mount_with(column).super_options }
+
+fn is_written_as(options: [Text], column: Str) -> Bool {
+  write_line(Mount<Text> { ..mount_with(""), super_options: options }) == line_with(column).bytes
+}
+
+test "a node list is one option, in either column, as text or bytes, for any filesystem" {
+  column = "rw,size=1024k,mpol=bind:0,2-3,5,noswap"
+  expected: List<Text> = ["rw", "size=1024k", "mpol=bind:0,2-3,5", "noswap"]
+  line = "36 35 0:40 / /scratch {column} - {each("tmpfs", "ext4")} tmpfs {column}"
+
+  texts = read_line<Mount<Text>>(line)
+  expect texts.options == expected and texts.super_options == expected
+
+  bytes = read_line<Mount<List<u8>>>(line)
+  expect bytes.options == expected.map(option => copy option.bytes)
+  expect bytes.super_options == bytes.options
+}
+
+test "a policy's mode may have flags or a space" {
+  expect options_in("mpol=interleave=static:0-1,4") == ["mpol=interleave=static:0-1,4"]
+  expect options_in(each("rw,mpol=prefer (many):0,2", `rw,mpol=prefer\040(many):0,2`))
+    == ["rw", "mpol=prefer (many):0,2"]
+}
+
+test "a node's size and order don't matter" {
+  policy = "mpol=bind:9-0,{"9".repeat(30)},007,007"
+  expect options_in(policy) == [policy]
+}
+
+test "what only looks like a node list is split at every comma, and written as it was" {
+  column = each(
+    "mpol=local,2",
+    "mpol=bind:,2",
+    "mpol=bind:x,2",
+    "xmpol=bind:0,2",
+    "mpol=bind:0,32bitinode",
+    "mpol=bind:0,2-",
+    "mpol=bind:0,-2",
+    "mpol=bind:0,1-2-3",
+    "mpol=bind:0,,2",
+    "mpol=bind:0:1,2",
+    "rw,size=4k,2",
+  )
+  expect options_in(column) == column.split(',').map(part => "{part}")
+  expect is_written_as(options_in(column), column)
+}
+
+test "a policy ends at the first part that isn't a node" {
+  expect options_in("mpol=bind:0,2,ro,4") == ["mpol=bind:0,2", "ro", "4"]
+  expect options_in("mpol=bind:0,2,mpol=bind:1,3,") == ["mpol=bind:0,2", "mpol=bind:1,3"]
+}
+
+test "a policy is found before escapes are undone" {
+  expect options_in(`mpol=bind:0\0542`) == ["mpol=bind:0,2"]
+  expect options_in(`mpol=bind:0\0542\054ro`) == ["mpol=bind:0,2,ro"]
+  expect options_in(`mpol=bind:0\0542,3`) == ["mpol=bind:0,2", "3"]
+  expect options_in(each(`\155pol=bind:0,2`, `mpol=bind\0720,2`, `mpol=bind:0,\062`))
+    == ["mpol=bind:0", "2"]
+}
+
+test "a label is one option, whatever is in it or after it" {
+  expect options_in(`context="u:r:t:s0:c1,c2",mpol=bind:0,2`)
+    == [`context="u:r:t:s0:c1,c2"`, "mpol=bind:0,2"]
+  expect options_in(`context="a,mpol=bind:0,2",7`) == [`context="a,mpol=bind:0,2"`, "7"]
+}
+
+test "a node that's an option of its own isn't written into the policy before it" {
+  options: List<Text> = ["mpol=bind:0", "22-3", "4"]
+  expect is_written_as(options, `mpol=bind:0,\0622-3,4`)
+  expect options_in(`mpol=bind:0,\0622-3,4`) == options
+}
