@@ -194,7 +194,10 @@ pub spec fn option_words<T: Option>(items: [T]) -> [[u8]] {
 }
 
 spec fn word_of_option(option: [u8], previous: [u8]) -> [u8] {
-  if is_node(option) and is_policy(previous) {
+  if is_policy(option) {
+    colon = option.find_or_end(':')
+    octal.escaped(option[..colon], reserved_in_option) + option[colon..]
+  } else if is_node(option) and is_policy(previous) {
     octal.escaped(option[..1], option[..1]) + option[1..]
   } else {
     word_of_bytes(option, reserved_in_option)
@@ -205,7 +208,10 @@ spec fn word_of_option(option: [u8], previous: [u8]) -> [u8] {
 fn write_option(option: [u8], previous: [u8]) -> List<u8> {
   claim result == word_of_option(option, previous)
 
-  if policy.matches_node(option) and policy.matches(previous) {
+  if policy.matches(option) {
+    colon = option.find_or_end(':')
+    octal.escape(option[..colon], reserved_in_option) + option[colon..]
+  } else if policy.matches_node(option) and policy.matches(previous) {
     // With its first digit escaped, it can't be read back as one of that policy's nodes.
     octal.escape(option[..1], option[..1]) + option[1..]
   } else {

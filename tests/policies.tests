@@ -40,6 +40,8 @@ test "a node list is one option, in either column, as text or bytes, for any fil
   bytes = read_line<Mount<List<u8>>>(line)
   expect bytes.options == expected.map(option => copy option.bytes)
   expect bytes.super_options == bytes.options
+
+  expect write_line(texts) == line.bytes and write_line(bytes) == line.bytes
 }
 
 test "a policy's mode may have flags or a space" {
@@ -94,4 +96,36 @@ test "a node that's an option of its own isn't written into the policy before it
   options: List<Text> = ["mpol=bind:0", "22-3", "4"]
   expect is_written_as(options, `mpol=bind:0,\0622-3,4`)
   expect options_in(`mpol=bind:0,\0622-3,4`) == options
+}
+
+test "a policy's node list is written with bare commas" {
+  column = each("mpol=interleave=static:0-1,4", "mpol=bind:0,2,ro,4", "mpol=bind:0,2,mpol=bind:1,3")
+  expect is_written_as(options_in(column), column)
+  expect is_written_as(options_in(`mpol=bind:0\0542`), "mpol=bind:0,2")
+  expect is_written_as(["mpol=bind:0,2", "3"], `mpol=bind:0,2,\063`)
+}
+
+test "what's before a policy's colon is escaped like any option" {
+  expect is_written_as(["rw", "mpol=prefer (many):0,2"], `rw,mpol=prefer\040(many):0,2`)
+  expect is_written_as([`mpol=a,ro,"b\:0,2`], `mpol=a\054ro\054\042b\134:0,2`)
+}
+
+test "every comma is escaped in an option that isn't a whole policy" {
+  option = each(
+    "mpol=bind:0,2,ro",
+    "mpol=bind:0,2,",
+    "mpol=bind:0,,2",
+    "mpol=bind:,2",
+    "mpol=bind:0:1,2",
+    "mpol=local,2",
+    "xmpol=bind:0,2",
+    "0,2",
+  )
+  expect is_written_as([option, "4"], "{option.replace(",", `\054`)},4")
+}
+
+test "a policy of 100,000 nodes is read, and written as it was" {
+  policy = "mpol=bind:{List.filled_by(100_000, at => "{2 * at}").join(",")}"
+  expect policy.ends_with(",199998") and options_in("rw,{policy}") == ["rw", policy]
+  expect write_line(mount_with("rw,{policy}")) == line_with("rw,{policy}").bytes
 }
