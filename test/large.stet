@@ -1,4 +1,4 @@
-// Writes and reads as many mounts as Linux allows by default, and then one with huge columns.
+// Writes and reads as many mounts as Linux allows by default, and then two with huge columns.
 
 import mountinfo
 
@@ -33,7 +33,17 @@ fn main() -> u8 {
     super_options: List.filled(1_000_000, "a=\"b,c\""),
   }
 
-  if reads_back(many) and reads_back([huge]) { return 0 }
+  policies = Mount {
+    mount_id: 2,
+    mount_point: "/scratch",
+    options: List.filled_by(1_000_000, at => concat([
+      if at % 2 == 0 { "mpol=bind:0,2" } else { "3" },
+    ])),
+    shared: none,
+    super_options: ["mpol=bind:0{",2-3".repeat(1_000_000)}", "4"],
+  }
+
+  if reads_back(many) and reads_back([huge, policies]) { return 0 }
   Log.line("a table didn't read back")
   1
 }

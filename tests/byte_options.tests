@@ -84,7 +84,7 @@ test "a `where` counts the real options" {
   expect read_line<Short>(line_with(`rw,a\054b`)).super_options == ["rw".bytes, "a,b".bytes]
 }
 
-// With so few pieces, a column often has an escaped comma in or beside a label.
+// With so few pieces, a column often has an escaped comma in or beside a label or a policy.
 table Piece     | text: Str {
   comma         | ","
   escaped_comma | `\054`
@@ -92,6 +92,7 @@ table Piece     | text: Str {
   its_escape    | `\134`
   digits        | "054"
   label         | `context="`
+  policy        | "mpol=bind:0"
   quote         | `"`
   accent        | `\351`
   space         | " "

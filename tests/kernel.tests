@@ -35,6 +35,16 @@ table Piece | text: Str {
   accent    | "é"
 }
 
+table Mode | text: Str {
+  bind     | "bind"
+  many     | "prefer (many)"
+  weighted | "weighted interleave=relative"
+  balanced | "bind=static|balancing"
+}
+
+// Each range is a first node, and how many more follow it.
+data Policy { mode: Mode, range: (u8, u8), more_ranges: List<(u8, u8)> }
+
 data Sample {
   ids: (u16, u32, u16, u32),
   groups: (u32?, u32?, u32?),
@@ -42,16 +52,28 @@ data Sample {
   path: List<Piece>,
   source: List<Piece>,
   has_label: Bool,
+  policy: Policy?,
   has_unknown_tag: Bool,
 }
 
 fn spelled(pieces: [Piece]) -> Text { pieces.map(piece => piece.text).join("") }
+
+fn option_of(policy: Policy) -> Text {
+  ranges = ([policy.range] + policy.more_ranges).map(((first, more)) => if more == 0 {
+    "{first}"
+  } else {
+    "{first}-{Int(first) + more}"
+  })
+
+  "mpol={policy.mode.text}:{ranges.join(",")}"
+}
 
 fn mount_of(sample: Sample) -> Mount {
   (mount_id, parent_id, major, minor) = sample.ids
   (shared, master, propagate_from) = sample.groups
   path = "/{spelled(sample.path)}"
   var super_options: List<Text> = ["rw", "lowerdir={path}", "ro"]
+  if sample.policy is some(policy) { super_options.insert(2, option_of(policy)) }
   if sample.has_label { super_options.insert(1, `context="u:r:t:s0:c1,c2"`) }
   Mount {
     mount_id,
@@ -81,6 +103,11 @@ fn mangled(text: Str, also: Str = "") -> Text {
   word
 }
 
+fn printed_option(option: Str) -> Text {
+  if option.starts_with("mpol=") { return option }
+  mangled(option, also: if option.starts_with("context=") { "" } else { "," })
+}
+
 // The id is given apart, so that it can be one that Mount refuses.
 fn printed(sample: Sample, id: Int) -> Text {
   mount = mount_of(sample)
@@ -91,9 +118,7 @@ fn printed(sample: Sample, id: Int) -> Text {
   if mount.master is some(group) { line.add(" master:{group}") }
   if mount.propagate_from is some(group) { line.add(" propagate_from:{group}") }
   if mount.unbindable { line.add(" unbindable") }
-  options = mount.super_options.map(
-    option => mangled(option, also: if option.starts_with("context=") { "" } else { "," })
-  )
+  options = mount.super_options.map(option => printed_option(option))
   "{line} - {mangled(mount.fs_type, "#")} {mangled(mount.source, "#")} {options.join(",")}"
 }
 
