@@ -10,10 +10,11 @@ import ./src/line { cell_of, dash_of, is_at_fault, is_well_formed, tags_of }
 import ./src/octal
 import ./src/options
 import ./src/pieces
+import ./src/policy { is_node }
 import ./src/record
 import ./src/value { Option, has_options, option_words, options_are_a_word, read_options }
 
-part proofs/copies, proofs/refusals, proofs/trees
+part proofs/copies, proofs/policies, proofs/refusals, proofs/trees
 
 pub type Id = Int where 1 <= it <= 999_999
 pub type Major = u16 where it <= 4095

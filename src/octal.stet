@@ -82,10 +82,45 @@ pub proof fn escaping_reads_back(bytes: [u8], reserved: [u8]) {
   reads_back_before(bytes, reserved, [])
 }
 
-proof fn reads_back_before(bytes: [u8], reserved: [u8], rest: [u8]) {
+pub proof fn reads_back_before(bytes: [u8], reserved: [u8], rest: [u8]) {
   claim unescaped(escaped(bytes, reserved) + rest) == bytes + unescaped(rest)
 
   if bytes.last() is some(last) {
     reads_back_before(bytes[..bytes.size - 1], reserved, escaped_byte(last, reserved) + rest)
   }
+}
+
+// Bytes that need no escape stand for themselves.
+pub proof fn plain_is_unescaped(word: [u8]) {
+  require not word.has('\\')
+  claim unescaped(word) == word
+
+  if word.size > 0 { plain_is_unescaped(word[1..]) }
+}
+
+pub proof fn plain_start_is_unescaped(start: [u8], rest: [u8]) {
+  require not start.has('\\')
+  claim unescaped(start + rest) == start + unescaped(rest)
+
+  if start.size > 0 { plain_start_is_unescaped(start[1..], rest) }
+}
+
+pub proof fn plain_is_escaped(bytes: [u8], reserved: [u8]) {
+  require every byte in bytes { escaped_byte(byte, reserved) == [byte] }
+  claim escaped(bytes, reserved) == bytes
+
+  if bytes.size > 0 { plain_is_escaped(bytes[..bytes.size - 1], reserved) }
+}
+
+pub proof fn escaping_joins(start: [u8], rest: [u8], reserved: [u8]) {
+  claim escaped(start + rest, reserved) == escaped(start, reserved) + escaped(rest, reserved)
+
+  if rest.size > 0 { escaping_joins(start, rest[..rest.size - 1], reserved) }
+}
+
+pub proof fn keeps_byte(bytes: [u8], reserved: [u8], byte: u8) {
+  require escaped_byte(byte, reserved) == [byte], not '0' <= byte <= '7'
+  claim escaped(bytes, reserved).has(byte) == bytes.has(byte)
+
+  if bytes.size > 0 { keeps_byte(bytes[..bytes.size - 1], reserved, byte) }
 }

@@ -4,6 +4,8 @@
 import ./pieces
 import ./policy { is_node, is_policy }
 
+part proofs/options
+
 // SELinux prints these with their commas unescaped, as in `context="u:r:t:s0:c1,c2"`.
 const label_starts: [Str] = ["context=", "fscontext=", "defcontext=", "rootcontext="]
 
@@ -18,7 +20,7 @@ spec fn is_label(option: [u8]) -> Bool {
 }
 
 // The first part starts a policy, and each of the others is a node.
-spec fn is_bare_policy(option: [u8]) -> Bool {
+pub spec fn is_bare_policy(option: [u8]) -> Bool {
   parts = option.parts(',')
   is_policy(parts[0]) and every part in parts[1..] { is_node(part) }
 }
@@ -50,6 +52,10 @@ pub fn split(word: [u8]) -> List<List<u8>> {
   while at < parts.size {
     // The options so far make up the parts that have been passed.
     invariant 0 <= at <= parts.size and options.flat_map(option => option.parts(',')) == parts[..at]
+    invariant if at < parts.size and options.last() is some(last) and is_bare_policy(last) {
+      not is_node(parts[at])
+    }
+
     invariant has_whole_policies(options) and every option in options { is_one_option(option) }
 
     end = at + (parts_in_label(parts[at..]) else parts_in_policy(parts[at..]) else 1)
@@ -79,6 +85,12 @@ fn parts_in_label(parts: [[u8]]) -> Int? {
 // Returns none unless `parts` begins with a policy.
 fn parts_in_policy(parts: [[u8]]) -> Int? {
   require parts.size > 0
+  claim (result is not none) == is_policy(parts[0])
+  claim if result is some(count) {
+    1 <= count <= parts.size
+      and (count == parts.size or not is_node(parts[count]))
+      and every part in parts[1..count] { is_node(part) }
+  }
 
   if not policy.matches(parts[0]) { return none }
   nodes = parts[1..].find_where(part => not policy.matches_node(part)) else return parts.size

@@ -54,3 +54,8 @@ pub proof fn adds_only_separators(pieces: [[u8]], separator: u8, byte: u8) {
     adds_only_separators(pieces[..pieces.size - 1], separator, byte)
   }
 }
+
+pub proof fn parts_have_no_other_byte(bytes: [u8], separator: u8, byte: u8) {
+  require not bytes.has(byte)
+  claim every piece in pieces_of(bytes, separator) { not piece.has(byte) }
+}

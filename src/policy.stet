@@ -6,6 +6,10 @@ spec fn is_number(bytes: [u8]) -> Bool {
 
 // A node is a number, or two that are joined by one dash.
 pub spec fn is_node(bytes: [u8]) -> Bool {
+  claim if result {
+    bytes.size > 0 and bytes[0] != '-' and every byte in bytes { '0' <= byte <= '9' or byte == '-' }
+  }
+
   (first, rest) = bytes.cut('-')
   is_number(first) and if rest is some(last) { is_number(last) }
 }
@@ -31,4 +35,11 @@ pub fn matches(option: [u8]) -> Bool {
   if not option.starts_with("mpol=") { return false }
   colon = option.find(':') else return false
   option[colon + 1..].split(',').all(node => matches_node(node))
+}
+
+pub proof fn lists_are_plain(nodes: [u8]) {
+  require every node in nodes.parts(',') { is_node(node) }
+  claim every byte in nodes { '0' <= byte <= '9' or byte == '-' or byte == ',' }
+
+  if nodes.cut(',').1 is some(rest) { lists_are_plain(rest) }
 }

@@ -10,6 +10,8 @@ import ./policy { is_node, is_policy }
 import ./problem { Problem, Range }
 import ./rules
 
+part proofs/value
+
 // A word can't be taken for two columns, two lines or the lone dash.
 pub spec fn is_word(word: [u8]) -> Bool {
   word != "-" and every byte in word { not octal.is_separator(byte) }
@@ -188,12 +190,17 @@ every other Option is Item {
 const reserved_in_option = `,"`
 
 pub spec fn option_words<T: Option>(items: [T]) -> [[u8]] {
-  range_list(0, items.size).map(
-    at => word_of_option(items[at].to_bytes(), if at > 0 { items[at - 1].to_bytes() } else { [] })
-  )
+  range_list(0, items.size)
+    .map(at => word_of_option(items[at].to_bytes(), option_before(items, at)))
+}
+
+spec fn option_before<T: Option>(items: [T], at: Int) -> [u8] {
+  if 0 < at <= items.size { items[at - 1].to_bytes() } else { [] }
 }
 
 spec fn word_of_option(option: [u8], previous: [u8]) -> [u8] {
+  opaque
+
   if is_policy(option) {
     colon = option.find_or_end(':')
     octal.escaped(option[..colon], reserved_in_option) + option[colon..]
@@ -222,9 +229,16 @@ fn write_option(option: [u8], previous: [u8]) -> List<u8> {
 pub proof fn options_are_a_word<T: Option>(items: [T]) {
   spec word = pieces.joined(option_words(items), ',')
 
-  claim is_word(word) and not word.has('"') and pieces.pieces_of(word, ',') == option_words(items)
+  claim is_word(word) and not word.has('"') and options.is_split(word, option_words(items))
+  claim are_unescaped(items, option_words(items))
 
-  pieces.reads_back(option_words(items), ',')
+  prove every at in 0..items.size {
+    spells_option(option_words(items)[at], items[at].to_bytes(), option_before(items, at))
+  } by {
+    option_is_spelled(items[at].to_bytes(), option_before(items, at))
+  }
+
+  options.joining_is_split(option_words(items))
   pieces.has_no_other_byte(option_words(items), ',', ' ')
   pieces.has_no_other_byte(option_words(items), ',', '\t')
   pieces.has_no_other_byte(option_words(items), ',', '\n')
@@ -239,16 +253,22 @@ pub spec fn has_options<T: Option>(word: [u8], items: [T]) -> Bool {
   }
 }
 
-// Even a reader that splits `written` at every comma finds just the options that `word` has.
+// Even a reader that knows nothing of labels finds just the options that `word` has in `written`.
 pub spec fn is_copy_of(written: [u8], word: [u8]) -> Bool {
   opaque
 
-  copies = pieces.pieces_of(written, ',')
-  any words: [[u8]] {
-    options.is_split(word, words)
-      and copies.size == words.size
-      and every at in 0..words.size { octal.unescaped(copies[at]) == octal.unescaped(words[at]) }
-  }
+  not written.has('"') and any splits: Splits { are_alike(splits, written, word) }
+}
+
+// These are in a record because `any` over a list leaves out the longest ones.
+spec data Splits { copies: List<List<u8>>, words: List<List<u8>> }
+
+spec fn are_alike(splits: Splits, written: [u8], word: [u8]) -> Bool {
+  Splits { copies, words } = splits
+  options.is_split(written, copies)
+    and options.is_split(word, words)
+    and copies.size == words.size
+    and every at in 0..words.size { octal.unescaped(copies[at]) == octal.unescaped(words[at]) }
 }
 
 spec fn are_unescaped<T: Option>(items: [T], words: [[u8]]) -> Bool {
@@ -262,7 +282,7 @@ pub fn read_options<T: Option>(word: [u8]) -> List<T> fails Problem {
   }
 
   claim if succeeds { is_copy_of(pieces.joined(option_words(result), ','), word) } by {
-    options_are_a_word(result)
+    writing_makes_a_copy(result, word, options.split(word))
   }
 
   claim every items: List<T> {
@@ -277,6 +297,13 @@ pub fn read_options<T: Option>(word: [u8]) -> List<T> fails Problem {
   words = options.split(word)
   prove every items: List<T> {
     if pieces.joined(option_words(items), ',') == word { words == option_words(items) }
+  } by {
+    options_are_a_word(items)
+    options.splits_in_one_way(word, words, option_words(items))
+  }
+
+  prove every items: List<T> {
+    if words == option_words(items) { are_unescaped(items, words) }
   } by {
     options_are_a_word(items)
   }

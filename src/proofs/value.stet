@@ -1,0 +1,100 @@
+// An option's word is a policy just if the option is, and is never taken into the one before it.
+
+part of value
+
+spec fn spells_option(word: [u8], option: [u8], previous: [u8]) -> Bool {
+  is_word(word)
+    and not word.has('"')
+    and octal.unescaped(word) == option
+    and options.is_bare_policy(word) == is_policy(option)
+    and (not word.has(',') or is_policy(option))
+    and not (is_node(word) and is_policy(previous))
+}
+
+proof fn option_is_spelled(option: [u8], previous: [u8]) {
+  claim spells_option(word_of_option(option, previous), option, previous)
+
+  unfold word_of_option(option, previous)
+  if is_policy(option) {
+    policy_is_spelled(option, previous)
+  } else if is_node(option) and is_policy(previous) {
+    node_is_spelled(option, previous)
+  } else {
+    other_is_spelled(option, previous)
+  }
+}
+
+proof fn policy_is_spelled(option: [u8], previous: [u8]) {
+  require is_policy(option)
+
+  spec colon = option.find_or_end(':')
+  spec mode = octal.escaped(option[..colon], reserved_in_option)
+
+  claim spells_option(mode + option[colon..], option, previous)
+
+  nodes = option[colon + 1..]
+  octal.escaping_joins("mpol=", option[5..colon], reserved_in_option)
+  octal.plain_is_escaped("mpol=", reserved_in_option)
+  prove option[..colon] == "mpol=" + option[5..colon]
+  prove mode.starts_with("mpol=")
+  octal.keeps_byte(option[..colon], reserved_in_option, ':')
+  prove mode + option[colon..] == mode + [':'] + nodes
+  options.is_bare_after(mode, nodes)
+  policy.lists_are_plain(nodes)
+  octal.plain_is_unescaped(option[colon..])
+  octal.reads_back_before(option[..colon], reserved_in_option, option[colon..])
+}
+
+proof fn node_is_spelled(option: [u8], previous: [u8]) {
+  require is_node(option)
+  claim spells_option(octal.escaped(option[..1], option[..1]) + option[1..], option, previous)
+
+  prove octal.escaped(option[..1], option[..1]) == octal.escaped_byte(option[0], option[..1])
+
+  octal.plain_is_unescaped(option[1..])
+  octal.reads_back_before(option[..1], option[..1], option[1..])
+}
+
+proof fn other_is_spelled(option: [u8], previous: [u8]) {
+  require not is_policy(option), not (is_node(option) and is_policy(previous))
+
+  spec word = word_of_bytes(option, reserved_in_option)
+
+  claim spells_option(word, option, previous)
+
+  prove word.parts(',') == [word]
+  if is_node(word) { octal.plain_is_unescaped(word) }
+  if is_policy(word) {
+    escaping_makes_no_policy(option, if option == "-" { "-" } else { reserved_in_option })
+  }
+}
+
+proof fn escaping_makes_no_policy(option: [u8], reserved: [u8]) {
+  require not reserved.has(':'), is_policy(octal.escaped(option, reserved))
+  claim is_policy(option)
+
+  word = octal.escaped(option, reserved)
+  octal.keeps_byte(option, reserved, ':')
+  colon = option.find_or_end(':')
+  (mode, nodes) = (option[..colon], option[colon + 1..])
+  prove option == mode + [':'] + nodes
+  octal.escaping_joins(mode + [':'], nodes, reserved)
+  prove word == octal.escaped(mode, reserved) + [':'] + octal.escaped(nodes, reserved)
+  octal.keeps_byte(mode, reserved, ':')
+  prove word.cut(':').1 == octal.escaped(nodes, reserved)
+  policy.lists_are_plain(octal.escaped(nodes, reserved))
+  octal.plain_is_unescaped(octal.escaped(nodes, reserved))
+  octal.escaping_reads_back(nodes, reserved)
+  octal.escaping_reads_back(option, reserved)
+  prove word == "mpol=" + word[5..]
+  octal.plain_start_is_unescaped("mpol=", word[5..])
+}
+
+proof fn writing_makes_a_copy<T: Option>(items: [T], word: [u8], words: [[u8]]) {
+  require options.is_split(word, words), are_unescaped(items, words)
+  claim is_copy_of(pieces.joined(option_words(items), ','), word)
+
+  options_are_a_word(items)
+  copies = option_words(items)
+  prove are_alike(Splits { copies, words }, pieces.joined(copies, ','), word)
+}
