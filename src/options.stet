@@ -52,11 +52,12 @@ pub fn split(word: [u8]) -> List<List<u8>> {
   while at < parts.size {
     // The options so far make up the parts that have been passed.
     invariant 0 <= at <= parts.size and options.flat_map(option => option.parts(',')) == parts[..at]
+
+    // Each is one whole option, and the last can't take in the next part.
+    invariant has_whole_policies(options) and every option in options { is_one_option(option) }
     invariant if at < parts.size and options.last() is some(last) and is_bare_policy(last) {
       not is_node(parts[at])
     }
-
-    invariant has_whole_policies(options) and every option in options { is_one_option(option) }
 
     end = at + (parts_in_label(parts[at..]) else parts_in_policy(parts[at..]) else 1)
     proof pieces.splits_back(parts[at..end], ',')

@@ -242,7 +242,6 @@ pub proof fn options_are_a_word<T: Option>(items: [T]) {
   pieces.has_no_other_byte(option_words(items), ',', ' ')
   pieces.has_no_other_byte(option_words(items), ',', '\t')
   pieces.has_no_other_byte(option_words(items), ',', '\n')
-  pieces.has_no_other_byte(option_words(items), ',', '"')
 }
 
 pub spec fn has_options<T: Option>(word: [u8], items: [T]) -> Bool {

@@ -16,7 +16,6 @@ pub proof fn joining_is_split(options: [[u8]]) {
 
   if options.last() is some(last) {
     joining_keeps_parts(options)
-    joining_keeps_parts(options + [[]])
     prove last.size == 0 or last.parts(',')[last.parts(',').size - 1].size > 0
   }
 }
@@ -33,6 +32,7 @@ pub proof fn splits_in_one_way(word: [u8], some_split: [[u8]], other: [[u8]]) {
   require not word.has('"'), is_split(word, some_split), is_split(word, other)
   claim some_split == other
 
+  // Neither has a label, so each is decided by its parts.
   has_no_label(word, some_split)
   has_no_label(word, other)
   parts_decide(some_split, other)
@@ -45,7 +45,6 @@ proof fn has_no_label(word: [u8], options: [[u8]]) {
   if options.size > 0 {
     pieces.parts_have_no_other_byte(word, ',', '"')
     joining_keeps_parts(options)
-    parts_rejoin(options.join(","), parts_of(options), ",")
     pieces.adds_only_separators(parts_of(options), ',', '"')
     prove every at in 0..options.size { not options[at].has('"') } by {
       joining_keeps_quote(options, at)
@@ -71,8 +70,6 @@ proof fn parts_decide(options: [[u8]], others: [[u8]]) {
     first_is_longest(others, options)
     prove options[0].parts(',') == others[0].parts(',')
     parts_rejoin(options[0], options[0].parts(','), ",")
-    parts_rejoin(others[0], options[0].parts(','), ",")
-    prove options[0] == others[0]
     parts_decide(options[1..], others[1..])
   }
 }
@@ -82,17 +79,12 @@ proof fn first_is_longest(options: [[u8]], others: [[u8]]) {
   require options.size > 0, others.size > 0
   claim options[0].parts(',').size >= others[0].parts(',').size
 
-  begins_with_first(options)
   begins_with_first(others)
   count = options[0].parts(',').size
   if count < others[0].parts(',').size {
-    prove is_bare_policy(others[0])
+    // Then the shorter one would be a policy with a node just after it.
     prove is_bare_policy(options[0])
-    prove options.size > 1
-    begins_with_first(options[1..])
     prove options[1].parts(',')[0] == others[0].parts(',')[count]
-    prove is_node(options[1].parts(',')[0])
-    prove is_node(options[1])
   }
 }
 
@@ -108,6 +100,4 @@ pub proof fn is_bare_after(mode: [u8], nodes: [u8]) {
 
   (first, _) = nodes.cut(',')
   prove (mode + [':'] + nodes).parts(',') == [mode + [':'] + first] + nodes.parts(',')[1..]
-  prove (mode + [':'] + first).cut(':').1 == first
-  prove first.parts(',') == [first]
 }

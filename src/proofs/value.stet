@@ -14,7 +14,6 @@ spec fn spells_option(word: [u8], option: [u8], previous: [u8]) -> Bool {
 proof fn option_is_spelled(option: [u8], previous: [u8]) {
   claim spells_option(word_of_option(option, previous), option, previous)
 
-  unfold word_of_option(option, previous)
   if is_policy(option) {
     policy_is_spelled(option, previous)
   } else if is_node(option) and is_policy(previous) {
@@ -36,7 +35,6 @@ proof fn policy_is_spelled(option: [u8], previous: [u8]) {
   octal.escaping_joins("mpol=", option[5..colon], reserved_in_option)
   octal.plain_is_escaped("mpol=", reserved_in_option)
   prove option[..colon] == "mpol=" + option[5..colon]
-  prove mode.starts_with("mpol=")
   octal.keeps_byte(option[..colon], reserved_in_option, ':')
   prove mode + option[colon..] == mode + [':'] + nodes
   options.is_bare_after(mode, nodes)
@@ -49,10 +47,7 @@ proof fn node_is_spelled(option: [u8], previous: [u8]) {
   require is_node(option)
   claim spells_option(octal.escaped(option[..1], option[..1]) + option[1..], option, previous)
 
-  prove octal.escaped(option[..1], option[..1]) == octal.escaped_byte(option[0], option[..1])
-
   octal.plain_is_unescaped(option[1..])
-  octal.reads_back_before(option[..1], option[..1], option[1..])
 }
 
 proof fn other_is_spelled(option: [u8], previous: [u8]) {
@@ -85,7 +80,6 @@ proof fn escaping_makes_no_policy(option: [u8], reserved: [u8]) {
   policy.lists_are_plain(octal.escaped(nodes, reserved))
   octal.plain_is_unescaped(octal.escaped(nodes, reserved))
   octal.escaping_reads_back(nodes, reserved)
-  octal.escaping_reads_back(option, reserved)
   prove word == "mpol=" + word[5..]
   octal.plain_start_is_unescaped("mpol=", word[5..])
 }
