@@ -58,6 +58,22 @@ Name each field after its column, in any order. A wrong name or type stops your 
 - To give a field a name of its own, write `Mount is mountinfo.Record { target as :mount_point }`. If
   the record has private fields, its line also needs `may read, build`.
 
+## Memory policies
+tmpfs prints a policy's nodes with bare commas. `rw,mpol=bind:0,2-3,noswap` is read as three options,
+`rw`, `mpol=bind:0,2-3` and `noswap`, and is written as it was. That goes for both columns of options, as
+text or bytes, whatever the filesystem type.
+
+**A node** is one or more of the digits 0 to 9, or two such runs joined by one `-`.
+
+**Reading** splits a column before it undoes escapes. A part between commas starts a policy if it begins
+with `mpol=`, and all that follows its first colon is one node. The policy takes in the parts after it for
+as long as each is a node. A quoted SELinux label is one option, whatever is inside it.
+
+**Writing** escapes each comma in an option, with one exception. If the option begins with `mpol=`, and all
+that follows its first colon is nodes with single commas between them, those commas are bare. If the next
+option is itself a node, its first digit is escaped, so that the policy won't take it in. So the two options
+`mpol=bind:0` and `2-3` are written as `mpol=bind:0,\062-3`.
+
 ## Trees
 Mounts cover one another, so the longest mount point that matches a path may be a buried mount's. Make
 a tree of your records once, and ask that. This program unmounts all that it can in a folder.
@@ -145,7 +161,8 @@ through the whole list.
 - A text that's read is its own column with the escapes undone, even ones that `write_line` wouldn't
   make, such as the kernel's `\043`.
 - A list of options, of either type, is split at each comma that isn't escaped, and nowhere else. Only
-  a comma between the quotes of an SELinux label can be passed over.
+  a comma between the quotes of an SELinux label, or between a memory policy's nodes, can be passed over.
+- A policy takes in every node that follows it, up to the first part that isn't one, and nothing else.
 - A plain `List<List<u8>>` refuses no options. Where a `List<Text>` reads them too, both hold the same.
 - A line that's read and then written has just the options that it had, in each column of options that
   the record holds.
@@ -183,9 +200,12 @@ These are only tested:
 - The words that an error prints, the text of a broken rule, and the field that's named when a
   record's own `where` limits just one.
 - That an SELinux label is kept as one option, and not split at its commas.
+- That a policy's nodes are written with bare commas, and other commas as escapes. The tests compare that
+  with a slow model.
 - That the kernel's lines have the layout that the proofs call good. The tests use samples, and a
   printer that imitates the kernel's.
 - What's written for a column that the record lacks.
+- How fast a long policy is read and written. The tests use a million nodes.
 - How fast a tree is. The tests use 100,000 mounts, stacked and side by side, and paths of a million names.
 - Which records stop a build, and the examples on this page. The scripts in test/ try those in a new
   project, the cleanup with a stand-in for `umount`.
