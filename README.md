@@ -154,39 +154,46 @@ through the whole list.
 - In a chroot whose only top was mounted over `/` afterward, that mount is taken for the process's root.
 
 ## What's proved
-- A record that's written reads back as the same record, and so does a table of them.
-- Any bytes that are escaped read back. A written root, mount point, filesystem type or source has
-  its spaces, tabs, newlines and backslashes as three-digit octal escapes, and stays in its own column
-  of its own line.
+**Writing**
+- A record that's written reads back as the same record, whatever bytes it holds. So does a table of them.
+- A written root, mount point, filesystem type or source has its spaces, tabs, newlines and backslashes
+  as three-digit octal escapes, and stays in its own column of its own line.
+- If you read a line and write it again, each column of options that your record holds reads back with
+  the same options.
+
+**Reading**
 - A text that's read is its own column with the escapes undone, even ones that `write_line` wouldn't
   make, such as the kernel's `\043`.
-- A list of options, of either type, is split at each comma that isn't escaped, and nowhere else. Only
-  a comma between the quotes of an SELinux label, or between a memory policy's nodes, can be passed over.
-- A policy takes in every node that follows it, up to the first part that isn't one, and nothing else.
-- A plain `List<List<u8>>` refuses no options. Where a `List<Text>` reads them too, both hold the same.
-- A line that's read and then written has just the options that it had, in each column of options that
-  the record holds.
-- The tags that are read are exactly those between the sixth word and the first lone dash. Two lines
-  that both read, and differ only past that dash, have the same tags.
 - A number that's read is exactly the one in the line, so one that doesn't fit its field is refused.
+- Options are split only at commas that aren't escaped. Every such comma splits them, unless it's inside
+  a quoted SELinux label or between a memory policy's nodes.
+- A policy takes in every node that follows it, up to the first part that isn't one, and nothing else.
+- A `List<List<u8>>` with no `where` refuses no options. If a `List<Text>` can read them too, it gets the
+  same ones.
+- The four tags are read from all the words between the sixth and the first lone dash, and from no
+  others. Two lines that both read, and differ only past that dash, have the same tags.
 - On any text, `read_table` gives each line's record in order, just as `read_line` would, or else
   fails with the first bad line's error and number.
-- An error has its line, and names a field that really has that problem, so a good line is never
-  refused. A column that it calls missing is the first that the line lacks. It names no field only
-  for a newline inside the line, or for the record's own `where`.
-- A list is refused as a tree just if it has one of the five problems, and the error has the problem,
-  line and field that the table above gives. Ids are compared as numbers, whatever their types.
-- A tree refuses just the paths described above. For any other, the holder is the record that the walk
-  ends at, and a plan has just the steps and the records left that its rule gives, in their order. The
-  hidden records are just those that don't hold their own mount point.
-- If you follow a plan, and nothing else changes the table, the walk to each step's mount point ends at
-  that very mount, which has no children left and is inside the folder.
-- No text, record, list or path can make a call panic or loop forever, short of running out of memory.
+- A line is refused only for a problem that it really has. The error has the line, and names the field
+  with that problem, or the first column that's missing. It names no field only for a newline inside the
+  line, or for the record's own `where`.
 
-These proofs stop at the records in proved.stet, since generic code is proved for the records that
-it's given. Those have every column and every type in the table above between them, and each rule is
-proved for one or two of them. To have the round trip proved for your own record, state it in your
-program:
+**Trees**
+- A list is refused as a tree if it has one of the five problems, and only then. The error has the problem,
+  line and field that the table above gives. Ids are compared as numbers, whatever their types.
+- A tree refuses a path only as described above. Holders, hidden records and plans are exactly those that
+  the rules above give, in their order.
+- At each step of a plan, the walk to its mount point ends at that very mount, which has no children left
+  and is inside the folder. This assumes that each step removes only its own mount, and that nothing else
+  changes the table. **With shared mounts a step can remove others too, even outside the folder.**
+
+**Every call**
+- No text, record, list or path can make a call panic or loop forever, short of running out of memory.
+  But your own `where` rules run on every read, and if one of them panics, that isn't caught.
+
+Each rule is proved for some of the sample records in proved.stet, and not for every record that you could
+declare. Between them, the samples have every column and every type that's listed under Fields.
+To have the round trip proved for your own record, state it in your program:
 
 ```stet
 pub proof fn reads_back(mount: Mount) {
@@ -194,15 +201,13 @@ pub proof fn reads_back(mount: Mount) {
 }
 ```
 
-A `where` is checked at run time, on every read, and one of yours that panics isn't caught.
-
 These are only tested:
 - The words that an error prints, the text of a broken rule, and the field that's named when a
   record's own `where` limits just one.
 - That an SELinux label is kept as one option, and not split at its commas.
 - That a policy's nodes are written with bare commas, and other commas as escapes. The tests compare that
   with a slow model.
-- That the kernel's lines have the layout that the proofs call good. The tests use samples, and a
+- That the kernel prints its lines and policies as this package expects. The tests use samples, and a
   printer that imitates the kernel's.
 - What's written for a column that the record lacks.
 - How fast a long policy is read and written. The tests use a million nodes.
