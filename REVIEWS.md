@@ -1,5 +1,48 @@
 # Reviews
 
+## 2027-01-07, at 7150bf5
+No bug was found. This review looked where the one below didn't, and that one's three gaps are still open.
+
+### What was tried
+All of it went through callers in new projects, which aren't committed. No real mount was made or removed.
+- Another reader. 5,000 lines with odd paths and sources were printed from known answers, read and written
+  back. `findmnt` saw the same mounts in the copies as in the originals.
+- 300,000 damaged lines, against an independent model of the layout, numbers and tags. Each was read or
+  refused as the model said, and no error printed a control character.
+- About 40 declarations, mostly of unusual rules (`or`, `!=`, shifts, constants, nested messages) and types
+  (`Frozen`, `Box`, `Size`, `Path`, generic records). Each read properly or stopped the build.
+- `stet release` with README.md's round-trip claim, for eight records. They included two with every column,
+  one with no field and one with a `claim`. Each passed in under 30 seconds.
+- README.md's cleanup with a stand-in for `umount`, on 267 names: every byte that a name can have, shell
+  text, broken UTF-8 and a path of 3,800 bytes. Each arrived exactly, and each that was left took one line.
+- One tree used by 16 tasks, and two modules that each declare a different `Mount`. The answers agreed.
+- Tables of 100,000 mounts or more: all tied, all on `/`, a stack in reverse, one long cycle, and repeated
+  rbinds. Each took under a second. A million mounts took 5 seconds and 1.4 GB. The slowest was 194 MB of
+  paths 1,000 names deep, at 11 seconds.
+
+### Gaps for the owner to decide
+Both follow NOTES.md's rules, but give a wrong answer without warning, and README.md's Limits mention
+neither. The worst is first.
+
+1. **A table with CR LF line ends has a wrong last super option in every line.** A table gets those when
+   it's captured through a terminal, as by `ssh -t` or `docker exec -t`. With a CR after it:
+   - `ro` is read as `ro<CR>`, so an audit doesn't find `ro`. `findmnt` reads that line as `ro`.
+   - `rw,mpol=bind:0,2-3` gives `rw`, `mpol=bind:0` and `2-3<CR>`, which is the harm that the ticket ended.
+   - `rw,context="u:r:t:s0:c1,c2"` has its label split in two.
+
+   NOTES.md says that a carriage return is data, and a folder's name in an option can really end in one.
+   Should the Limits tell callers to remove them from such a capture?
+2. **A space that wasn't escaped shifts the columns, and the line still reads.** The displaced word passes
+   for an unknown tag, or joins the super options.
+   - `3 1 0:1 / /mnt/scratch old rw - t t rw` has the mount point `/mnt/scratch` and the option `old`.
+     README.md's cleanup then ran `umount` on `/mnt/scratch`, though this mount is outside that folder.
+   - `31 21 0:23 / /data rw - cifs //host/my share ro,sec=ntlm` has the source `//host/my` and the option
+     `share ro`, so `ro` is lost.
+
+   The kernel escapes a mount point's spaces, so the first needs a table that another tool has already
+   unescaped. Old CIFS drivers are recalled to print the second, which wasn't checked. `findmnt` misreads
+   both kinds too. Should the Limits say it?
+
 ## 2027-01-07, at 6eec6a9
 No bug was found.
 
