@@ -1,7 +1,7 @@
 #!/bin/sh
 # Follows README.md in a new project. The example has to print just what its comments say, and a
 # caller has to get the round trip proved for records of their own. The cleanup has to
-# follow its plan, and stop at a step that fails.
+# follow its plan, stop at a step that fails, and never remove a mount outside its folder.
 set -eu
 
 package=$PWD
@@ -35,6 +35,23 @@ rm unmounted
 touch busy
 if ./cleanup; then exit 1; fi
 printf '/mnt/scratch/caf\351 2\n' | cmp - unmounted
+
+# Writes the table that `mount --rbind /dev /mnt/scratch/dev` leaves, with the copy's tags as $1.
+bind_dev() {
+  printf '%s - tmpfs tmpfs rw\n' '1 0 8:1 / / rw shared:1' '2 1 0:5 / /dev rw shared:2' \
+    '3 2 0:6 / /dev/pts rw shared:3' "4 1 0:5 / /mnt/scratch/dev rw $1:2" \
+    "5 4 0:6 / /mnt/scratch/dev/pts rw $1:3" > table
+}
+
+rm unmounted busy
+bind_dev shared
+if ./cleanup > printed; then echo 'The cleanup went on, with /dev/pts at risk.'; exit 1; fi
+echo /dev/pts | cmp - printed
+test ! -e unmounted
+
+bind_dev master
+./cleanup
+printf '/mnt/scratch/dev/pts\n/mnt/scratch/dev\n' | cmp - unmounted
 
 examples 0 > src/main.stet
 sed -n 's|.*  // ||p' src/main.stet > expected
