@@ -20,6 +20,8 @@
 8. No list or path crashes or hangs my program, even with 100,000 mounts, stacked or side by side.
 9. A node list that the kernel prints is read as part of its memory policy, whole.
 10. A part that isn't a node, such as `noswap`, is never taken into a policy.
+11. I'm told of every mount that README.md's rule puts at risk, and of no other, without a hang even with
+    100,000 mounts.
 
 ## Other rules
 - Every line needs all of its columns, but only the values that the record has fields for are checked.
@@ -41,5 +43,5 @@
 - A top on `/` has its turn before the other tops, as it has the fewest names. So a plan never counts it
   as the only top because the others would be gone, and it leaves all that's inside it.
 - If a record lacks several of a tree's columns, the build names the first of `mount_id`, `parent_id` and
-  `mount_point`.
+  `mount_point`. For `at_risk`, it's the first of `root`, `shared`, `master` and `propagate_from`.
 - A `PathError`'s text shows each of the path's control characters as U+FFFD. Its `path` has the real bytes.

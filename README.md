@@ -106,6 +106,7 @@ fn main() {
 | `tree.holder(path)` | Returns the record that holds the path, or none. |
 | `tree.hidden()` | Returns the records that don't hold their own mount point, in list order. |
 | `tree.unmount_plan(folder)` | Returns a `Plan`, with the `steps` in order, and the records that are `left` in list order. |
+| `tree.at_risk(folder)` | Returns the records that the folder's plan puts at risk, each once, in list order. Your build stops unless the record also has `root`, `shared`, `master` and `propagate_from`, under any names. |
 
 **Paths** are text or bytes. They're compared by whole names, byte for byte, and repeated or trailing
 slashes don't count. Escapes aren't undone again. Asking about a path that doesn't begin with `/`, or
@@ -122,6 +123,16 @@ never taken unless it's the only top.
 the walk prefers, and each comes just after its descendants. A mount is a step if it holds its own mount
 point once the earlier steps are gone, and isn't on `/`. Otherwise it's left.
 
+**A mount's place** is the names of its parent's root, followed by the names of its own mount point that
+come after its parent's mount point. A top has no place. A root is split at slashes, with empty names
+dropped, and is never refused.
+
+**A mount is at risk** if it's outside the folder, it has the same place as some step, and that step's
+parent has a `shared` number that its own parent has as `shared`, `master` or `propagate_from`. Numbers are
+compared as numbers, whatever their types. Unmounting the step could then remove this mount too. So after
+`mount --rbind /dev /mnt/scratch/dev`, the real `/dev/pts` may be at risk for `/mnt/scratch`. Running
+`mount --make-rslave` on the bound copy can remove the risk.
+
 **A list that isn't a tree** fails with a `TreeError`, which has the `line_number`, the `field` and the
 `problem`. The table probably changed as you read it, so read it again. The whole list is checked for
 each of these in turn, and the first record that has it is blamed.
@@ -134,8 +145,8 @@ each of these in turn, and the first record that has it is blamed.
 | 4 | `:parent_cycle` | `parent_id` | Parents that never lead to a top |
 | 5 | `:outside_parent` | `mount_point` | A mount point that's neither its parent's nor below it |
 
-`holder` is a binary search, however high the mounts are stacked. `hidden` and each `unmount_plan` go
-through the whole list.
+`holder` is a binary search, however high the mounts are stacked. `hidden`, `unmount_plan` and `at_risk`
+go through the whole list on each call.
 
 ## Limits
 - Writing makes a line from the record alone, so reading and then writing loses the other columns and
@@ -147,8 +158,13 @@ through the whole list.
 - An error for a `where` on the whole record quotes the rule, and may name no field. To have a field
   named, put the rule on that field's type.
 - A tree touches no file, so symbolic links aren't followed. Resolve a path before you ask about it.
-- A plan doesn't foresee unmounts that propagate to other mounts. If a mount is shared, a step can also
-  remove a later step's mount, or one outside the folder.
+- One table can't show all that an unmount reaches, so an empty answer from `at_risk` is no guarantee.
+  These aren't foreseen:
+  - Mounts in other namespaces.
+  - What's shared through a top's parent, which isn't in the table.
+  - Longer chains of masters, where a mount's parent gets an unmount only by way of another group.
+  - A step that removes another mount inside the folder. That one's own step may then fail, or hit the
+    mount beneath it.
 - A tree only knows the list that it was made from. It misses later changes, and a missing line that
   leaves the rest a tree.
 - In a chroot whose only top was mounted over `/` afterward, that mount is taken for the process's root.

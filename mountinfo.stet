@@ -14,6 +14,7 @@ import ./src/path { names_of, problem_with }
 import ./src/pieces
 import ./src/problem
 import ./src/record
+import ./src/risk
 import ./src/walk
 
 // Any `data` record is one. A line such as `Mount is Record { target as :mount_point }` gives a
@@ -211,6 +212,14 @@ pub fn Tree.unmount_plan<R: Record + Copy>(self, folder: [u8]) -> Plan<R> fails 
 
   plan = @layout.plan(checked_path(folder))
   Plan { steps: @records(plan.steps), left: @records(plan.left) }
+}
+
+// Returns the mounts outside the folder that its plan's steps could also remove, in list order. The
+// record needs fields for `root`, `shared`, `master` and `propagate_from`.
+pub fn Tree.at_risk<R: Record + Copy>(self, folder: [u8]) -> List<R> fails PathError {
+  checked = checked_path(folder)
+  sharing = @mounts.map(mount => record.sharing(mount))
+  @records(risk.find(@layout.mounts, sharing, checked, @layout.plan(checked).steps))
 }
 
 spec fn Tree.are_at(self, positions: [Int], records: [R]) -> Bool {

@@ -41,6 +41,7 @@ pub fn ask_every_question(wholes: [Whole], renamed: [Linked], path: [u8]) {
 
   ask_questions(wholes, path)
   ask_questions(renamed, path)
+  _ = mountinfo.make_tree(wholes).at_risk(path) catch _ {}
 }
 
 fn ask_questions<R: Record + Copy>(mounts: [R], path: [u8]) {

@@ -38,8 +38,23 @@ pub fn split(path: [u8]) -> Path fails PathProblem {
   claim if fails problem { problem_with(path) == problem }
 
   if not path.starts_with("/") { fail :not_absolute }
-  names = path.split('/').list().filter(name => not name.is_empty())
+  names = names_in(path)
   if names.has(".") or names.has("..") { fail :dot_name }
+  from_names(names)
+}
+
+// This is for a mount's root, which may be `net:[7]`, or `/../a` if it's outside the reader's view.
+pub fn split_any(path: [u8]) -> Path {
+  claim result.names == names_of(path)
+
+  from_names(names_in(path))
+}
+
+fn names_in(path: [u8]) -> List<[u8]> { path.split('/').list().filter(name => not name.is_empty()) }
+
+fn from_names(names: [[u8]]) -> Path {
+  proved require have_no_slash(names)
+  claim result.names == names
 
   var key = List<u8>()
   for at, name in names {
@@ -57,6 +72,14 @@ pub fn Path.is_within(self, folder: Path) -> Bool {
 
   proof keys_begin_alike(folder, self)
   @key.starts_with(folder.key)
+}
+
+// Returns the key of the names that come after the folder's.
+pub fn Path.key_below(self, folder: Path) -> [u8] {
+  proved require folder.names.is_prefix_of(@names)
+
+  proof keys_begin_alike(folder, self)
+  @key[folder.key.size..]
 }
 
 // Returns the folder that this is in, or none for `/`.

@@ -8,6 +8,7 @@ import ./line { Fault, Line, cell_of, is_at_fault, is_well_formed }
 import ./links { Entry }
 import ./octal
 import ./problem { Problem }
+import ./risk { Sharing }
 import ./rules
 
 pub data Binding { field: Text, column: Column }
@@ -155,14 +156,18 @@ pub fn field_name<R: Record>(column: Column) -> Text {
   R.bindings.first_where(binding => binding.column == column)?.field else column.name
 }
 
-// This is worked out as the caller's program is built, and only if that makes a tree.
-const tree_columns<R: Record>: [Column; 3] = needed_by_tree(R.bindings)
+// Each is worked out as the caller's program is built, and only if that makes the call which needs
+// it.
+const tree_columns<R: Record>: [Column; 3] =
+  needed_by("A tree", [:mount_id, :parent_id, :mount_point], R.bindings)
 
-fn needed_by_tree(bound: [Binding]) -> [Column; 3] fails Refused {
-  needed: [Column; 3] = [:mount_id, :parent_id, :mount_point]
+const risk_columns<R: Record>: [Column; 4] =
+  needed_by("`at_risk`", [:root, :shared, :master, :propagate_from], R.bindings)
+
+fn needed_by<n>(user: Str, needed: [Column; n], bound: [Binding]) -> [Column; n] fails Refused {
   for column in needed {
     if not bound.any(binding => binding.column == column) {
-      fail Refused { message: "A tree needs a field for the column `{column.name}`." }
+      fail Refused { message: "{user} needs a field for the column `{column.name}`." }
     }
   }
 
@@ -177,6 +182,17 @@ pub fn entry<R: Record>(record: R) -> Entry {
     id: cell_in(written, id),
     parent_id: cell_in(written, parent_id),
     mount_point: octal.unescape(cell_in(written, point)),
+  }
+}
+
+pub fn sharing<R: Record>(record: R) -> Sharing {
+  [root, shared, master, propagate_from] = risk_columns<R>
+  written = record.to_cells()
+  Sharing {
+    root: octal.unescape(cell_in(written, root)),
+    shared: written[Int(shared)],
+    master: written[Int(master)],
+    propagate_from: written[Int(propagate_from)],
   }
 }
 

@@ -70,3 +70,23 @@ build 'data Mount { mount_id: Int, parent_id: Int, mount_point: Text }' 'make_tr
 lacks 'mount_id: Int, mount_point: Text' parent_id
 lacks 'parent_id: Int, mount_point: Text' mount_id
 lacks 'mount_id: Int, parent_id: Int, root: Text' mount_point
+
+# Asking what's at risk needs four more, though a tree's other calls don't.
+linked='mount_id: Int, parent_id: Int, mount_point: Text'
+risk_lacks() {
+  if build "data Mount { $linked, $1 }" 'make_tree<Mount>([]).at_risk("/")' \
+    || ! grep -qF "\`at_risk\` needs a field for the column \`$2\`." said
+  then
+    echo "Expected at_risk to need $2, with: $1"
+    cat said
+    exit 1
+  fi
+}
+
+build "data Mount { $linked, root: Text, shared: Int?, master: Int?, propagate_from: Int? }" \
+  'make_tree<Mount>([]).at_risk("/")' || { cat said; exit 1; }
+
+risk_lacks '' root
+risk_lacks 'root: Text, master: Int?, propagate_from: Int?' shared
+risk_lacks 'root: Text, shared: Int?, propagate_from: Int?' master
+risk_lacks 'root: Text, shared: Int?, master: Int?' propagate_from

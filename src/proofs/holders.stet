@@ -2,7 +2,7 @@
 
 part of layout
 
-spec fn are_nested(mounts: [Mount]) -> Bool {
+pub spec fn are_nested(mounts: [Mount]) -> Bool {
   every mount in mounts {
     if mount.parent is some(parent) {
       mounts.get(parent) is some(above) and above.point.names.is_prefix_of(mount.point.names)
