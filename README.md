@@ -76,7 +76,8 @@ option is itself a node, its first digit is escaped, so that the policy won't ta
 
 ## Trees
 Mounts cover one another, so the longest mount point that matches a path may be a buried mount's. Make
-a tree of your records once, and ask that. This program unmounts all that it can in a folder.
+a tree of your records once, and ask that. This program unmounts all that it can in a folder. But if that
+would put any mounts outside the folder at risk, it prints their mount points, unmounts nothing, and fails.
 
 ```stet
 import exec { any_argument }
@@ -84,19 +85,34 @@ import io
 import linux/mountinfo
 import system
 
-data Mount { mount_id: Int, parent_id: Int, mount_point: List<u8> }
+data Mount {
+  mount_id: Int,
+  parent_id: Int,
+  root: List<u8>,
+  mount_point: List<u8>,
+  shared: Int?,
+  master: Int?,
+  propagate_from: Int?,
+}
 
-fn main() {
+const folder = "/mnt/scratch"
+
+fn main() -> u8 {
   tree = mountinfo.make_tree(mountinfo.read_table<Mount>(io.read("/proc/self/mountinfo")))
-  plan = tree.unmount_plan("/mnt/scratch")
+
+  at_risk = tree.at_risk(folder)
+  for mount in at_risk { Console.line("at risk {system.decode_file_name(mount.mount_point)}") }
+  if not at_risk.is_empty() { return 1 }
 
   // A step that fails has to end the cleanup, or a later one could hit the wrong mount.
+  plan = tree.unmount_plan(folder)
   for mount in plan.steps {
     path = system.decode_file_name(mount.mount_point)
     _ = exec.output("umount --no-canonicalize -- {any_argument(path)}")
   }
 
   for mount in plan.left { Console.line("left {system.decode_file_name(mount.mount_point)}") }
+  0
 }
 ```
 

@@ -46,7 +46,7 @@ bind_dev() {
 rm unmounted busy
 bind_dev shared
 if ./cleanup > printed; then echo 'The cleanup went on, with /dev/pts at risk.'; exit 1; fi
-echo /dev/pts | cmp - printed
+echo 'at risk /dev/pts' | cmp - printed
 test ! -e unmounted
 
 bind_dev master
