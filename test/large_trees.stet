@@ -1,4 +1,4 @@
-// Asks all three questions of trees with as many mounts as Linux allows by default, and of one with
+// Asks every question of trees with as many mounts as Linux allows by default, and of one with
 // huge paths. Work that grew with the square of either would take minutes.
 
 import mountinfo
@@ -72,6 +72,51 @@ fn huge_paths() -> Bool {
     and ids_of(tree.unmount_plan(deep).steps) == [2, 1]
 }
 
+data Shared {
+  mount_id: Int,
+  parent_id: Int,
+  root: Text = "/",
+  mount_point: Text,
+  shared: Int? = 2,
+  master: Int? = none,
+  propagate_from: Int? = none,
+}
+
+const top = Shared { mount_id: 1, parent_id: 0, mount_point: "/", shared: none }
+
+// Returns the new mount's id.
+fn add(edit mounts: List<Shared>, parent_id: Int, mount_point: Str, root: Str = "/") -> Int {
+  mounts.push(Shared { mount_id: mounts.size + 1, parent_id, root, mount_point })
+  mounts.size
+}
+
+fn at_risk_for_a(mounts: [Shared]) -> List<Text> {
+  tree = mountinfo.make_tree(mountinfo.read_table<Shared>(mountinfo.write_table(mounts)))
+  tree.at_risk("/a").map(mount => mount.mount_point)
+}
+
+fn many_peers() -> Bool {
+  var mounts: List<Shared> = [top]
+  for folder in ["/a", "/b"] {
+    for number in 1..=25_000 {
+      parent_id = add(edit mounts, 1, "{folder}/{number}")
+      _ = add(edit mounts, parent_id, "{folder}/{number}/x")
+    }
+  }
+
+  at_risk_for_a(mounts) == List.filled_by(25_000, at => "/b/{at + 1}/x")
+}
+
+fn two_shared_stacks() -> Bool {
+  var mounts: List<Shared> = [top]
+  for folder in ["/a", "/b"] {
+    var below = 1
+    for _ in 0..50_000 { below = add(edit mounts, below, folder) }
+  }
+
+  at_risk_for_a(mounts) == List.filled(49_999, "/b")
+}
+
 fn passes<E>(name: Str, check: fn() -> Bool fails E) -> Bool {
   start = Clock.monotonic()
   is_right = check()
@@ -89,6 +134,8 @@ fn main() -> u8 {
     passes("siblings on one point", siblings_on_one_point),
     passes("one long cycle", one_long_cycle),
     passes("huge paths", huge_paths),
+    passes("many peers", many_peers),
+    passes("two shared stacks", two_shared_stacks),
   ]
   if results.has(false) { 1 } else { 0 }
 }

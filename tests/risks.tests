@@ -1,15 +1,5 @@
 import mountinfo { PathError, Record, make_tree, read_table }
-import ./sample_tables { Mount, ids_of }
-
-data Shared {
-  mount_id: Int,
-  parent_id: Int,
-  root: Text,
-  mount_point: Text,
-  shared: Int?,
-  master: Int?,
-  propagate_from: Int?,
-}
+import ./sample_tables { Mount, Shared, ids_of }
 
 data Renamed { id: u8, up: Int, top: List<u8>, at: Text, peers: u8?, leader: Int?, origin: u64? }
 

@@ -4,6 +4,16 @@ import mountinfo { Record, Tree, make_tree, read_table }
 
 pub data Mount { mount_id: Int, parent_id: Int, mount_point: Text }
 
+pub data Shared {
+  mount_id: Int,
+  parent_id: Int,
+  root: Text,
+  mount_point: Text,
+  shared: Int?,
+  master: Int?,
+  propagate_from: Int?,
+}
+
 // Each row is `ID PARENT POINT`.
 pub fn table_of(rows: [Str]) -> Text {
   var text = ""

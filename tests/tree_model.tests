@@ -3,7 +3,7 @@
 
 import mountinfo { TreeError, make_tree }
 import random
-import ./sample_tables { Mount }
+import ./sample_tables { Mount, Shared }
 
 fn names(path: Str) -> List<Str> { path.split('/').filter(name => name != "") }
 fn is_within(path: Str, folder: Str) -> Bool { names(path).starts_with(names(folder)) }
@@ -156,5 +156,52 @@ test "every list of three mounts, on a few paths, agrees with the model" {
         compare([first, Mount { ..second, mount_id: 2 }, Mount { ..third, mount_id: 3 }])
       }
     }
+  }
+}
+
+fn parent_in(list: [Shared], mount: Shared) -> Shared? {
+  list.first_where(other => other.mount_id == mount.parent_id and other != mount)
+}
+
+fn place(mount: Shared, parent: Shared) -> List<Str> {
+  names(parent.root) + names(mount.mount_point)[names(parent.mount_point).size..]
+}
+
+fn endangers(list: [Shared], step: Shared, mount: Shared) -> Bool {
+  sender = parent_in(list, step) else return false
+  receiver = parent_in(list, mount) else return false
+  place(step, sender) == place(mount, receiver)
+    and sender.shared is not none
+    and [receiver.shared, receiver.master, receiver.propagate_from].has(sender.shared)
+}
+
+fn random_group(edit rng: random.Rng) -> Int? {
+  if rng.below(3) == 0 { none } else { rng.below(2) }
+}
+
+// `name` stands for each `a` in a path.
+fn with_sharing(edit rng: random.Rng, mount: Mount, name: Str) -> Shared {
+  roots: [Str] = ["/", "/", "/a", "a//", "/a/a", "/ab", "/../a"]
+  Shared {
+    mount_id: mount.mount_id,
+    parent_id: mount.parent_id,
+    root: roots[rng.below(roots.size)].replace("a", name),
+    mount_point: mount.mount_point.replace("a", name),
+    shared: random_group(edit rng),
+    master: random_group(edit rng),
+    propagate_from: random_group(edit rng),
+  }
+}
+
+test "any tree has the model's mounts at risk, however long its names are" (seed: u64, extra: u8) {
+  var rng = random.new(seed)
+  name = "a".repeat(1 + Int(extra))
+  list = random_tree(edit rng).map(mount => with_sharing(edit rng, mount, name))
+  tree = make_tree(list)
+  for folder in list.map(mount => mount.mount_point) + ["/{name}", "/"] {
+    steps = tree.unmount_plan(folder).steps
+    expect tree.at_risk(folder) == list.filter(mount => {
+      not is_within(mount.mount_point, folder) and steps.any(step => endangers(list, step, mount))
+    })
   }
 }
