@@ -117,6 +117,21 @@ fn two_shared_stacks() -> Bool {
   at_risk_for_a(mounts) == List.filled(49_999, "/b")
 }
 
+// Each child's place has a million names, though its line is short. The two parents' roots differ,
+// and only the children's own mount points make up for that.
+fn huge_roots() -> Bool {
+  deep = "/r".repeat(1_000_000)
+  var mounts: List<Shared> = [top]
+  inside = add(edit mounts, 1, "/a", root: deep)
+  outside = add(edit mounts, 1, "/b", root: "{deep}/x")
+  for number in 1..=50_000 {
+    _ = add(edit mounts, inside, "/a/x/{number * 2}")
+    _ = add(edit mounts, outside, "/b/{number}")
+  }
+
+  at_risk_for_a(mounts) == List.filled_by(25_000, at => "/b/{(at + 1) * 2}")
+}
+
 fn passes<E>(name: Str, check: fn() -> Bool fails E) -> Bool {
   start = Clock.monotonic()
   is_right = check()
@@ -136,6 +151,7 @@ fn main() -> u8 {
     passes("huge paths", huge_paths),
     passes("many peers", many_peers),
     passes("two shared stacks", two_shared_stacks),
+    passes("huge roots", huge_roots),
   ]
   if results.has(false) { 1 } else { 0 }
 }
