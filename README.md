@@ -213,11 +213,13 @@ go through the whole list on each call.
 **Trees**
 - A list is refused as a tree if it has one of the five problems, and only then. The error has the problem,
   line and field that the table above gives. Ids are compared as numbers, whatever their types.
-- A tree refuses a path only as described above. Holders, hidden records and plans are exactly those that
-  the rules above give, in their order.
+- A tree refuses a path only as described above. Holders, hidden records, plans and the records at risk
+  are exactly those that the rules above give, in their order. Tags are compared as numbers too.
+- No mount inside the folder is ever at risk, and none at all is if no mount is `shared`.
 - At each step of a plan, the walk to its mount point ends at that very mount, which has no children left
   and is inside the folder. This assumes that each step removes only its own mount, and that nothing else
-  changes the table. **With shared mounts a step can remove others too, even outside the folder.**
+  changes the table. **With shared mounts a step can remove others too, even outside the folder,** so ask
+  `at_risk` first.
 
 **Every call**
 - No text, record, list or path can make a call panic or loop forever, short of running out of memory.
@@ -243,8 +245,12 @@ These are only tested:
   printer that imitates the kernel's.
 - What's written for a column that the record lacks.
 - How fast a long policy is read and written. The tests use a million nodes.
-- How fast a tree is. The tests use 100,000 mounts, stacked and side by side, and paths of a million names.
+- How fast a tree is. The tests use 100,000 mounts, stacked and side by side, and paths and roots of a
+  million names.
+- That the cleanup removes no mount outside its folder. The tests use a fake kernel that propagates
+  unmounts to peers and slaves, with one namespace and no longer chains of masters.
 - Which records stop a build, and the examples on this page. The scripts in test/ try those in a new
   project, the cleanup with a stand-in for `umount`.
 
-That the walk is the kernel's own is neither proved nor tested, since the tests make no real mounts.
+That the walk and the fake's propagation are the kernel's own is neither proved nor tested, since the tests
+make no real mounts.

@@ -217,8 +217,17 @@ pub fn Tree.unmount_plan<R: Record + Copy>(self, folder: [u8]) -> Plan<R> fails 
 // Returns the mounts outside the folder that its plan's steps could also remove, in list order. The
 // record needs fields for `root`, `shared`, `master` and `propagate_from`.
 pub fn Tree.at_risk<R: Record + Copy>(self, folder: [u8]) -> List<R> fails PathError {
-  checked = checked_path(folder)
+  spec names = names_of(folder)
+  spec steps = walk.steps_of(@layout.mounts, names, @layout.turns.order)
+  spec given = @mounts.map(mount => record.sharing(mount))
+
+  claim if fails error { is_refusal(folder, error) } else { problem_with(folder) is none }
+  claim if succeeds {
+    @are_at(walk.at_risk_of(@layout.mounts, given, names, steps), result)
+  }
+
   sharing = @mounts.map(mount => record.sharing(mount))
+  checked = checked_path(folder)
   @records(risk.find(@layout.mounts, sharing, checked, @layout.plan(checked).steps))
 }
 

@@ -9,6 +9,7 @@ import ./src/column { Column, tag_columns }
 import ./src/line { cell_of, dash_of, is_at_fault, is_well_formed, tags_of }
 import ./src/octal
 import ./src/options
+import ./src/path { names_of }
 import ./src/pieces
 import ./src/policy { is_node }
 import ./src/record

@@ -77,8 +77,10 @@ pub fn Path.is_within(self, folder: Path) -> Bool {
 // Returns the key of the names that come after the folder's.
 pub fn Path.key_below(self, folder: Path) -> [u8] {
   proved require folder.names.is_prefix_of(@names)
+  claim result == key_of(@names[folder.depth..])
 
   proof keys_begin_alike(folder, self)
+  prove @names == folder.names + @names[folder.depth..]
   @key[folder.key.size..]
 }
 

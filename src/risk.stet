@@ -2,59 +2,93 @@
 
 import ./layout { are_nested }
 import ./links { Mount }
-import ./path { Path }
+import ./path { Path, key_of, names_of }
 import ./pool { Pool, Pooled }
+import ./walk { place_of }
+
+part proofs/risk
 
 // What that needs of a record, besides an Entry. Two groups have the same bytes just if they're the
 // same number.
 pub data Sharing { root: List<u8>, shared: List<u8>?, master: List<u8>?, propagate_from: List<u8>? }
 
-// An unmount at this place, in a parent that has this group as its `shared`.
-data Event { group: List<u8>, place: Pooled }
+// For each group, the places of the steps whose parents have it as their `shared`.
+type Reach = Map<List<u8>, Set<Pooled>>
 
 pub fn find(mounts: [Mount], sharing: [Sharing], folder: Path, steps: [Int]) -> List<Int> {
   proved require are_nested(mounts) and sharing.size == mounts.size
   proved require every step in steps { 0 <= step < mounts.size }
-  claim every at in result { 0 <= at < mounts.size }
-
-  places = find_places(mounts, sharing)
-  var events = Set<Event>()
-  for step in steps {
-    parent = mounts[step].parent else continue
-    group = sharing[parent].shared else continue
-    events.put(Event { group, place: places[step] })
+  claim result == walk.at_risk_of(mounts, sharing, folder.names, steps) by {
+    unfold walk.at_risk_of(mounts, sharing, folder.names, steps)
   }
 
-  List.filled_by(mounts.size, at => at).filter(at => {
+  places = find_places(mounts, sharing)
+  reach = find_reach(mounts, sharing, places, steps)
+  prove every at in 0..mounts.size {
+    (mounts[at].parent is some(parent) and receives(sharing[parent], places[at], reach))
+      == any step in steps { walk.endangers(mounts, sharing, step, at) }
+  } by {
+    reaches_the_endangered(mounts, sharing, places, steps, reach, at)
+  }
+
+  all = List.filled_by(mounts.size, at => at)
+  prove all == range_list(0, mounts.size)
+  all.filter(at => {
     not mounts[at].point.is_within(folder)
       and mounts[at].parent is some(parent)
-      and receives(sharing[parent], places[at], events)
+      and receives(sharing[parent], places[at], reach)
   })
 }
 
-fn receives(parent: Sharing, place: Pooled, events: Set<Event>) -> Bool {
-  [parent.shared, parent.master, parent.propagate_from].any(
-    tag => tag is some(group) and events.has(Event { group, place })
-  )
+fn find_reach(mounts: [Mount], sharing: [Sharing], places: [Pooled], steps: [Int]) -> Reach {
+  proved require are_nested(mounts) and sharing.size == mounts.size and places.size == mounts.size
+  proved require every step in steps { 0 <= step < mounts.size }
+  claim is_reach(mounts, sharing, places, steps, result)
+
+  var reach = Reach()
+  for done, step in steps {
+    invariant is_reach(mounts, sharing, places, steps[..done], reach)
+
+    parent = mounts[step].parent else continue
+    group = sharing[parent].shared else continue
+    reach.get_or_insert(group, Set()).add(places[step])
+  }
+
+  reach
+}
+
+fn receives(parent: Sharing, place: Pooled, reach: Reach) -> Bool {
+  reaches(reach, parent.shared, place)
+    or reaches(reach, parent.master, place)
+    or reaches(reach, parent.propagate_from, place)
+}
+
+fn reaches(reach: Reach, tag: List<u8>?, place: Pooled) -> Bool {
+  tag is some(group) and reach.get(group) is some(places) and places.has(place)
 }
 
 // Returns the key of each mount's place, or an empty one for a top. They're pooled, or else a long
 // root would be copied and hashed again for each of its children.
 fn find_places(mounts: [Mount], sharing: [Sharing]) -> List<Pooled> {
   proved require are_nested(mounts) and sharing.size == mounts.size
-  claim result.size == mounts.size
+  claim are_places(mounts, sharing, result)
 
   var keys = Pool(), roots = List<Pooled>(), places = List<Pooled>()
   for Sharing { root, .. } in sharing {
+    invariant are_roots(keys, sharing, roots)
+
     roots.push(keys.join(pool.empty, path.split_any(root).key))
   }
 
   for mount in mounts {
+    invariant are_roots(keys, sharing, roots) and are_keys(keys, mounts, sharing, places)
+
     places.push(match mount.parent {
       some(parent) => keys.join(roots[parent], mount.point.key_below(mounts[parent].point))
       none => pool.empty
     })
   }
 
+  proof keys_are_places(keys, mounts, sharing, places)
   places
 }

@@ -125,5 +125,19 @@ pub fn count_answers(mounts: [Placed], path: Str) -> (Bool, Int, Int) {
   tree = mountinfo.make_tree(mounts)
   (tree.holder(path) is none, tree.hidden().size, tree.unmount_plan(path).steps.size)
 }
+
+pub data Bound {
+  mount_id: Group,
+  parent_id: Parent,
+  root: Text,
+  mount_point: List<u8>,
+  shared: Group?,
+  master: Parent?,
+  propagate_from: u64?,
+}
+
+pub fn count_at_risk(mounts: [Bound], path: Str) -> Int {
+  mountinfo.make_tree(mounts).at_risk(path).size
+}
 STET
 stet prove --thorough

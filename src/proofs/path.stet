@@ -2,9 +2,9 @@
 
 part of path
 
-spec fn key_of(names: [[u8]]) -> [u8] { names.flat_map(name => name + ['/']) }
+pub spec fn key_of(names: [[u8]]) -> [u8] { names.flat_map(name => name + ['/']) }
 
-spec fn have_no_slash(names: [[u8]]) -> Bool {
+pub spec fn have_no_slash(names: [[u8]]) -> Bool {
   every name in names { not name.has('/') }
 }
 
@@ -12,6 +12,14 @@ pub proof fn keys_begin_alike(folder: Path, path: Path) {
   claim folder.key.is_prefix_of(path.key) == folder.names.is_prefix_of(path.names)
 
   begin_alike(folder.names, path.names)
+}
+
+pub proof fn keys_are_alike(one: [[u8]], other: [[u8]]) {
+  require have_no_slash(one), have_no_slash(other)
+  claim (key_of(one) == key_of(other)) == (one == other)
+
+  begin_alike(one, other)
+  begin_alike(other, one)
 }
 
 proof fn begin_alike(folder: [[u8]], path: [[u8]]) {
