@@ -15,7 +15,7 @@ import ./src/policy { is_node }
 import ./src/record
 import ./src/value { Option, has_options, option_words, options_are_a_word, read_options }
 
-part proofs/copies, proofs/policies, proofs/refusals, proofs/trees
+part proofs/copies, proofs/line_ends, proofs/policies, proofs/refusals, proofs/trees
 
 pub type Id = Int where 1 <= it <= 999_999
 pub type Major = u16 where it <= 4095

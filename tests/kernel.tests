@@ -25,6 +25,7 @@ table Piece | text: Str {
   space     | " "
   tab       | "\t"
   newline   | "\n"
+  carriage  | "\r"
   backslash | `\`
   digits    | "040"
   dash      | "-"
@@ -130,6 +131,11 @@ test "a table from the kernel reads as the mounts that it was printed from" (
   samples: List<Sample>,
 ) {
   expect read_table<Mount>(table_of(samples)) == samples.map(sample => mount_of(sample))
+}
+
+test "so does its capture through a terminal" (samples: List<Sample>) {
+  captured = table_of(samples).replace("\n", "\r\n")
+  expect read_table<Mount>(captured) == samples.map(sample => mount_of(sample))
 }
 
 test "a bad line is reported wherever it stands" (before: List<Sample>, bad: Sample) {
