@@ -6,7 +6,8 @@
   just after a policy, has its first digit escaped: `mpol=bind:0,\062-3`.
 
 ## Rules that must always hold
-1. A record that I write reads back as the same record, whatever bytes its options hold.
+1. A record that I write reads back as the same record, whatever bytes it holds, carriage returns
+   and all.
 2. Spaces, tabs, newlines and backslashes in a path are written as three-digit octal escapes, so no
    path can add a column or a line.
 3. The tags end at the lone dash. Nothing past it is ever taken as a tag.
@@ -22,13 +23,15 @@
 10. A part that isn't a node, such as `noswap`, is never taken into a policy.
 11. I'm told of every mount that README.md's rule puts at risk, and of no other, without a hang even with
     100,000 mounts.
+12. A table whose lines have no carriage returns gives the same records when each newline becomes CR LF.
 
 ## Other rules
 - Every line needs all of its columns, but only the values that the record has fields for are checked.
 - An error names the column if the record has no field for it. It names no field for a newline inside
   a line, or for a record's `where` that isn't a range on one field.
 - An error's text shows each of the line's control characters as U+FFFD. Its `line` has the real bytes.
-- A blank line in a table is refused. Only a newline ends a line, so a carriage return is data.
+- A blank line in a table is refused, whichever line end it has. A carriage return alone doesn't begin a
+  new line.
 - Single spaces separate the columns, so a column can be empty, as the kernel's source can.
 - The super options take the rest of the line, spaces and all.
 - Unknown tags are ignored. A known tag that's given twice is refused.

@@ -26,7 +26,7 @@ fn main() {
 
 | Call | What it does |
 |-|-|
-| `read_line<R>(line)` | Reads one line, with or without its newline. |
+| `read_line<R>(line)` | Reads one line, with or without its line end. |
 | `read_table<R>(text)` | Reads every line into a List, and fails at the first that won't read. |
 | `write_line(record)` | Returns a line's bytes, with no newline. It can't fail. |
 | `write_table(records)` | Returns a line for each record, each with a newline. |
@@ -34,6 +34,11 @@ fn main() {
 Reading takes text or bytes, and fails with a `ReadError`, which has the `line_number`, the `line`,
 the `field` and the `problem`. The package opens no files. demo/main.stet is a program that reads the
 real table and lists shared and stale mounts.
+
+One carriage return at the end of a line, before its newline if it has one, is part of the line's end. So
+a table that's captured through a terminal reads as the original does. That goes for a single line, a table,
+and the line that an error holds. Any other carriage return is data. Writing gives each one in an option as
+`\015`, in both columns.
 
 ## Fields
 Name each field after its column, in any order. A wrong name or type stops your build.
@@ -171,6 +176,8 @@ go through the whole list on each call.
   such digits, as 9p can, is misread: `path=C:\101` gives `path=C:A`.
 - A table's last newline is optional, so a table that's cut off inside its last super options can't be
   noticed.
+- A last super option that really ends in a bare carriage return loses it, since that's taken for part of
+  the line's end. A folder's name can end in one.
 - An error for a `where` on the whole record quotes the rule, and may name no field. To have a field
   named, put the rule on that field's type.
 - A tree touches no file, so symbolic links aren't followed. Resolve a path before you ask about it.
@@ -206,9 +213,11 @@ go through the whole list on each call.
   others. Two lines that both read, and differ only past that dash, have the same tags.
 - On any text, `read_table` gives each line's record in order, just as `read_line` would, or else
   fails with the first bad line's error and number.
-- A line is refused only for a problem that it really has. The error has the line, and names the field
-  with that problem, or the first column that's missing. It names no field only for a newline inside the
-  line, or for the record's own `where`.
+- A table with no carriage returns gives the same records, or the same error, when each newline becomes
+  CR LF. Only one carriage return is taken as part of a line's end, and all the others are read as data.
+- A line is refused only for a problem that it really has. The error has the line without its end, and names
+  the field with that problem, or the first column that's missing. It names no field only for a newline
+  inside the line, or for the record's own `where`.
 
 **Trees**
 - A list is refused as a tree if it has one of the five problems, and only then. The error has the problem,
@@ -241,6 +250,7 @@ These are only tested:
 - That an SELinux label is kept as one option, and not split at its commas.
 - That a policy's nodes are written with bare commas, and other commas as escapes. The tests compare that
   with a slow model.
+- That an option's carriage return is spelled `\015`. That it reads back is proved.
 - That the kernel prints its lines and policies as this package expects. The tests use samples, and a
   printer that imitates the kernel's.
 - What's written for a column that the record lacks.

@@ -45,17 +45,26 @@ ReadError is Shown {
   }
 }
 
-// Reads one line, with or without its newline. `line_number` is only for the error.
+// A line's end is a carriage return, a newline, both in that order, or neither.
+internal spec fn without_end(line: [u8]) -> [u8] {
+  line.strip_suffix("\r\n") else line.strip_suffix("\n") else line.strip_suffix("\r") else line
+}
+
+// Reads one line, with or without its end. `line_number` is only for the error.
 pub fn read_line<R: Record>(line: [u8], line_number: Int = 1) -> R fails ReadError {
   claim if fails error {
-    error.line_number == line_number and error.line == (line.strip_suffix("\n") else line)
+    error.line_number == line_number and error.line == without_end(line)
   }
 
   claim every mount: R {
-    if record.spells(line, mount) { succeeds and identical(result, mount) }
+    if record.spells(without_end(line), mount) { succeeds and identical(result, mount) }
   }
 
-  bare = line.strip_suffix("\n") else line
+  front = line.strip_suffix("\n") else line
+  read_bare<R>(front.strip_suffix("\r") else front, line_number)
+}
+
+fn read_bare<R: Record>(bare: [u8], line_number: Int) -> R fails ReadError {
   record.read<R>(bare) catch fault {
     field = fault.column.map(column => record.field_name<R>(column))
     fail ReadError { line_number, line: bare, field, problem: fault.problem }
@@ -65,7 +74,7 @@ pub fn read_line<R: Record>(line: [u8], line_number: Int = 1) -> R fails ReadErr
 // Returns the line without a newline. A number that the record has no field for is written as 0, a
 // tag is left out, and any other column is written as "none".
 pub fn write_line<R: Record>(mount: R) -> List<u8> {
-  claim record.spells(result, mount)
+  claim record.spells(result, mount) and without_end(result) == result
   claim identical(read_line<R>(result), mount)
 
   record.write(mount)
@@ -73,12 +82,17 @@ pub fn write_line<R: Record>(mount: R) -> List<u8> {
 
 spec fn spells_table<R: Record>(text: [u8], mounts: [R]) -> Bool {
   lines = pieces.pieces_of(text, '\n')
-  lines.size == mounts.size and every at in 0..mounts.size { record.spells(lines[at], mounts[at]) }
+  lines.size == mounts.size
+    and every at in 0..mounts.size { record.spells(without_end(lines[at]), mounts[at]) }
 }
 
+// These two name `read_bare` too, so that a proof can compare tables whose line ends differ.
 spec fn are_read_from<R: Record>(mounts: [R], lines: [[u8]]) -> Bool {
   mounts.size == lines.size and every at in 0..lines.size {
-    read_line<R>(lines[at], at + 1) returns mount and identical(mounts[at], mount)
+    read_line<R>(lines[at], at + 1) returns mount
+      and identical(mounts[at], mount)
+      and read_bare<R>(without_end(lines[at]), at + 1) returns bare
+      and identical(mounts[at], bare)
   }
 }
 
@@ -87,7 +101,12 @@ spec fn is_first_error<R: Record>(error: ReadError, lines: [[u8]]) -> Bool {
   1 <= number <= lines.size
     and read_line<R>(lines[number - 1], number) fails own
     and own == error
-    and every at in 0..number - 1 { read_line<R>(lines[at], at + 1) succeeds }
+    and read_bare<R>(without_end(lines[number - 1]), number) fails bare
+    and bare == error
+    and every at in 0..number - 1 {
+      read_line<R>(lines[at], at + 1) succeeds
+        and read_bare<R>(without_end(lines[at]), at + 1) succeeds
+    }
 }
 
 // Reads every line, and fails at the first that won't read.
@@ -120,6 +139,7 @@ pub fn read_table<R: Record>(text: [u8]) -> List<R> fails ReadError {
 // Ends each line with a newline.
 pub fn write_table<R: Record>(mounts: [R]) -> List<u8> {
   claim spells_table(result, mounts)
+  claim every line in pieces.pieces_of(result, '\n') { without_end(line) == line }
 
   var lines = mounts.map(mount => write_line(mount))
   lines.push([])

@@ -112,7 +112,10 @@ proof fn three_words_follow_the_dash(line: [u8], whole: Whole) {
   prove cell_of(line, :super_options) is some(word) and not word.has(' ')
 }
 
-spec fn bare(line: [u8]) -> [u8] { line.strip_suffix("\n") else line }
+spec fn bare(line: [u8]) -> [u8] {
+  front = line.strip_suffix("\n") else line
+  front.strip_suffix("\r") else front
+}
 
 spec fn number_in(line: [u8], column: Column) -> Int? {
   parsed_int(try cell_of(bare(line), column))

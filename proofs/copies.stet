@@ -18,7 +18,7 @@ pub proof fn copies_keep_options(line: [u8]) {
 }
 
 proof fn spelled_options_are_read(line: [u8], whole: Whole, bytes: ByteOptions) {
-  require record.spells(line, whole)
+  require record.spells(line, whole), not line.ends_with("\r")
   require are_same(whole.options, bytes.options), whole.super_options == bytes.super_options
 
   claim read_line<ByteOptions>(line) == bytes

@@ -15,6 +15,11 @@ pub spec fn are_words(cells: Cells) -> Bool {
   }) and (if cells[Int(Column.major)] is some(major) { not major.has(':') })
 }
 
+// The last column has nothing that could be taken for part of the line's end.
+pub spec fn end_plainly(cells: Cells) -> Bool {
+  if cells[Int(Column.super_options)] is some(last) { not last.has('\r') }
+}
+
 // The line has each cell that's given, and no tag that isn't.
 pub spec fn holds(line: [u8], cells: [[u8]?]) -> Bool {
   is_well_formed(line) and cells.size == Column.all.size and every column: Column {
@@ -26,6 +31,7 @@ pub spec fn holds(line: [u8], cells: [[u8]?]) -> Bool {
 
 pub fn join(cells: Cells) -> List<u8> {
   claim if are_words(cells) { holds(result, cells) }
+  claim if end_plainly(cells) { not result.ends_with("\r") }
 
   var words: List<List<u8>> = [
     filled(cells, :mount_id),
@@ -50,6 +56,7 @@ pub fn join(cells: Cells) -> List<u8> {
     prove tags_of(words.join(" ")) == tag_words(cells)
   }
 
+  proof pieces.ends_with_last(words, ' ')
   words.join(" ")
 }
 

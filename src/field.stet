@@ -16,6 +16,7 @@ pub trait Field: Owned {
   to_cell(self) -> List<u8>?
     claim result == @cell()
     claim if result is some(word) { is_word(word) }
+    claim if Self.can_hold(:options) and result is some(word) { not word.has('\r') }
 
   from_cell(cell: [u8]?) -> Self fails Problem
     claim every field: Self {

@@ -59,3 +59,8 @@ pub proof fn parts_have_no_other_byte(bytes: [u8], separator: u8, byte: u8) {
   require not bytes.has(byte)
   claim every piece in pieces_of(bytes, separator) { not piece.has(byte) }
 }
+
+pub proof fn ends_with_last(pieces: [[u8]], separator: u8) {
+  require pieces.size > 1
+  claim pieces.join([separator]).last() == (pieces[pieces.size - 1].last() else separator)
+}

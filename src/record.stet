@@ -24,7 +24,7 @@ pub trait Record: Owned reads, builds {
   internal spec cells(self) -> [[u8]?]
 
   internal to_cells(self) -> Cells
-    claim result == @cells() and cells.are_words(result)
+    claim result == @cells() and cells.are_words(result) and cells.end_plainly(result)
 
   // A field holds this column, and its type refuses this cell with this problem.
   internal spec refuses(column: Column, cell: [u8]?, problem: Problem) -> Bool
@@ -146,7 +146,7 @@ pub fn read<R: Record>(line: [u8]) -> R fails Fault {
 }
 
 pub fn write<R: Record>(record: R) -> List<u8> {
-  claim spells(result, record)
+  claim spells(result, record) and not result.ends_with("\r")
 
   cells.join(record.to_cells())
 }

@@ -27,6 +27,7 @@ pub trait Value: Owned reads, builds {
 
   to_word(self) -> List<u8>
     claim result == @word() and is_word(result)
+    claim if Self.kind == :options { not result.has('\r') }
 
   from_word(word: [u8]) -> Self fails Problem
     claim every value: Self {
@@ -96,6 +97,7 @@ pub trait Item: Owned {
 
   write_list(items: [Self]) -> List<u8>
     claim result == Self.list_word(items) and is_word(result)
+    claim if Self.list_kind == :options { not result.has('\r') }
 
   read_list(word: [u8]) -> List<Self> fails Problem
     claim every items: List<Self> {
@@ -187,7 +189,8 @@ every other Option is Item {
   fn read_list(word: [u8]) -> List<Self> fails Problem { read_options<Self>(word) }
 }
 
-const reserved_in_option = `,"`
+// A carriage return that ended the last option would be read as part of the line's end.
+const reserved_in_option = ",\"\r"
 
 pub spec fn option_words<T: Option>(items: [T]) -> [[u8]] {
   range_list(0, items.size)
@@ -230,7 +233,7 @@ pub proof fn options_are_a_word<T: Option>(items: [T]) {
   spec word = pieces.joined(option_words(items), ',')
 
   claim is_word(word) and not word.has('"') and options.is_split(word, option_words(items))
-  claim are_unescaped(items, option_words(items))
+  claim are_unescaped(items, option_words(items)) and not word.has('\r')
 
   prove every at in 0..items.size {
     spells_option(option_words(items)[at], items[at].to_bytes(), option_before(items, at))
@@ -242,6 +245,7 @@ pub proof fn options_are_a_word<T: Option>(items: [T]) {
   pieces.has_no_other_byte(option_words(items), ',', ' ')
   pieces.has_no_other_byte(option_words(items), ',', '\t')
   pieces.has_no_other_byte(option_words(items), ',', '\n')
+  pieces.has_no_other_byte(option_words(items), ',', '\r')
 }
 
 pub spec fn has_options<T: Option>(word: [u8], items: [T]) -> Bool {

@@ -1,6 +1,6 @@
 // A table that's captured through a terminal has CR LF line ends.
 
-import mountinfo { ReadError, read_line, read_table, write_line }
+import mountinfo { ReadError, read_line, read_table, write_line, write_table }
 
 data Texts {
   mount_id: Int,
@@ -65,4 +65,21 @@ test "any other carriage return is data, and an option's is written as an escape
   expect mount.super_options == ["workdir=/w\r", "b\r"]
   expect write_line(mount) == "36 35 0:40 / /s\r a\\015 - overlay o workdir=/w\\015,b\\015".bytes
   expect read_line<Texts>(write_line(mount)) == mount
+}
+
+test "carriage returns read back wherever they are, and no option's is bare" {
+  odd: List<List<Text>> = [
+    [],
+    ["\r"],
+    ["a\r", ""],
+    ["\r\r", "b\r"],
+    ["mpol=\r:0,2"],
+    ["mpol=a:0\r"],
+  ]
+  mount = Texts { ..read_line<Texts>(front), options: each(odd), super_options: each(odd) }
+  expect not write_line(mount).has('\r')
+
+  named = Texts { ..mount, root: "\r", mount_point: "/\r", fs_type: "\r", source: "\r" }
+  expect read_table<Texts>(write_table([named, named])) == [named, named]
+  expect read_line<Texts>(write_line(named)) == named
 }

@@ -5,6 +5,7 @@ part of value
 spec fn spells_option(word: [u8], option: [u8], previous: [u8]) -> Bool {
   is_word(word)
     and not word.has('"')
+    and not word.has('\r')
     and octal.unescaped(word) == option
     and options.is_bare_policy(word) == is_policy(option)
     and (not word.has(',') or is_policy(option))
