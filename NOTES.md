@@ -1,10 +1,5 @@
 # Notes
 
-## Open question
-- Is this how you want the two options `mpol=bind:0` and `2-3` written? Joined by a comma they'd read back
-  as one policy, against rule 1, and the ticket doesn't cover that. So a node that's an option of its own,
-  just after a policy, has its first digit escaped: `mpol=bind:0,\062-3`.
-
 ## Rules that must always hold
 1. A record that I write reads back as the same record, whatever bytes it holds, carriage returns
    and all.
@@ -19,7 +14,8 @@
 7. If I follow a plan, each step's mount point leads to that very mount, which has no children left and
    is inside the folder.
 8. No list or path crashes or hangs my program, even with 100,000 mounts, stacked or side by side.
-9. A node list that the kernel prints is read as part of its memory policy, whole.
+9. A node list that the kernel prints is read as part of its memory policy, whole, unless it was
+   printed cut short.
 10. A part that isn't a node, such as `noswap`, is never taken into a policy.
 11. I'm told of every mount that README.md's rule puts at risk, and of no other, without a hang even with
     100,000 mounts.

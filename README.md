@@ -176,6 +176,11 @@ go through the whole list on each call.
   such digits, as 9p can, is misread: `path=C:\101` gives `path=C:A`.
 - A table's last newline is optional, so a table that's cut off inside its last super options can't be
   noticed.
+- A space that wasn't escaped shifts the columns, and the line may still read. The mount point
+  `/mnt/scratch old` is then read as `/mnt/scratch`, with the option `old`. So never unescape a table before
+  you read it.
+- A policy's node list that was printed cut short isn't noticed. `mpol=bind:0,2,12-` gives the policy
+  `mpol=bind:0,2` and the option `12-`, and a cut inside a number names a wrong node.
 - A last super option that really ends in a bare carriage return loses it, since that's taken for part of
   the line's end. A folder's name can end in one.
 - An error for a `where` on the whole record quotes the rule, and may name no field. To have a field
