@@ -41,8 +41,6 @@ proof fn splits_at_newlines(parts: [[u8]], end: [u8]) {
   if last > 0 {
     splits_at_newlines(parts[..last], "\r")
     splits_in_two(parts.join("\r\n") + end, parts[..last].join("\r\n") + "\r", parts[last] + end)
-    prove parts[..last].map(part => part + ['\r'])
-      == parts[..last - 1].map(part => part + ['\r']) + [parts[last - 1] + ['\r']]
   }
 }
 

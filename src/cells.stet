@@ -56,7 +56,10 @@ pub fn join(cells: Cells) -> List<u8> {
     prove tags_of(words.join(" ")) == tag_words(cells)
   }
 
-  proof pieces.ends_with_last(words, ' ')
+  prove if end_plainly(cells) { not words.join(" ").ends_with("\r") } by {
+    pieces.ends_with_last(words, ' ')
+  }
+
   words.join(" ")
 }
 

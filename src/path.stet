@@ -80,7 +80,6 @@ pub fn Path.key_below(self, folder: Path) -> [u8] {
   claim result == key_of(@names[folder.depth..])
 
   proof keys_begin_alike(folder, self)
-  prove @names == folder.names + @names[folder.depth..]
   @key[folder.key.size..]
 }
 

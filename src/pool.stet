@@ -39,6 +39,7 @@ pub fn Pool.join(edit self, start: Pooled, more: [u8]) -> Pooled {
   bytes = start.rest + more
   var last = start.last, at = 0
   while bytes.size - at >= chunk_size {
+    // Chunks are only ever added, so every earlier stand-in keeps its string.
     invariant 0 <= at <= bytes.size and (old @strings).is_prefix_of(@strings)
     invariant string_to(@strings, last) is some(done) and done + bytes[at..] == joined
 

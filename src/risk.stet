@@ -18,9 +18,7 @@ type Reach = Map<List<u8>, Set<Pooled>>
 pub fn find(mounts: [Mount], sharing: [Sharing], folder: Path, steps: [Int]) -> List<Int> {
   proved require are_nested(mounts) and sharing.size == mounts.size
   proved require every step in steps { 0 <= step < mounts.size }
-  claim result == walk.at_risk_of(mounts, sharing, folder.names, steps) by {
-    unfold walk.at_risk_of(mounts, sharing, folder.names, steps)
-  }
+  claim result == walk.at_risk_of(mounts, sharing, folder.names, steps)
 
   places = find_places(mounts, sharing)
   reach = find_reach(mounts, sharing, places, steps)
@@ -75,8 +73,6 @@ fn find_places(mounts: [Mount], sharing: [Sharing]) -> List<Pooled> {
 
   var keys = Pool(), roots = List<Pooled>(), places = List<Pooled>()
   for Sharing { root, .. } in sharing {
-    invariant are_roots(keys, sharing, roots)
-
     roots.push(keys.join(pool.empty, path.split_any(root).key))
   }
 

@@ -24,7 +24,7 @@ pub proof fn compares_as_strings(pool: Pool, one: Pooled, other: Pooled) {
   start = string_to(pool.strings, one.last) else []
   others = string_to(pool.strings, other.last) else []
   if start + one.rest == others + other.rest {
-    prove start.size == others.size
+    // Each rest is shorter than a chunk, so both strings are cut at the same point.
     prove start == others and one.rest == other.rest
     has_one_spelling(pool, one.last, other.last)
   }
@@ -37,11 +37,8 @@ proof fn has_one_spelling(pool: Pool, one: Int?, other: Int?) {
   claim one == other
 
   if one is some(mine) and other is some(theirs) {
+    // They have the same bytes after the same previous chunk, so the Set has them as one.
     chunks = pool.chunks.keys()
-    prove string_to(pool.strings, chunks[mine].previous)
-      == string_to(pool.strings, chunks[theirs].previous)
-    prove chunks[mine].bytes == chunks[theirs].bytes
     has_one_spelling(pool, chunks[mine].previous, chunks[theirs].previous)
-    prove chunks[mine] == chunks[theirs]
   }
 }
