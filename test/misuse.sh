@@ -70,6 +70,8 @@ build 'data Mount { mount_id: Int, parent_id: Int, mount_point: Text }' 'make_tr
 lacks 'mount_id: Int, mount_point: Text' parent_id
 lacks 'parent_id: Int, mount_point: Text' mount_id
 lacks 'mount_id: Int, parent_id: Int, root: Text' mount_point
+lacks 'root: Text' mount_id
+lacks 'mount_id: Int' parent_id
 
 # Asking what's at risk needs four more, though a tree's other calls don't.
 linked='mount_id: Int, parent_id: Int, mount_point: Text'

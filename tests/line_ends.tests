@@ -83,3 +83,10 @@ test "carriage returns read back wherever they are, and no option's is bare" {
   expect read_table<Texts>(write_table([named, named])) == [named, named]
   expect read_line<Texts>(write_line(named)) == named
 }
+
+test "a carriage return alone doesn't begin a new line" {
+  mounts = read_table<Texts>("1 2 0:3 / / rw - t s a\r4 5 0:6 / /n rw - t s b\n")
+  expect mounts.size == 1 and mounts[0].super_options == ["a\r4 5 0:6 / /n rw - t s b"]
+  expect write_line(mounts[0])
+    == `1 2 0:3 / / rw - t s a\0154\0405\0400:6\040/\040/n\040rw\040-\040t\040s\040b`.bytes
+}

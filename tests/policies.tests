@@ -129,3 +129,21 @@ test "a policy of 100,000 nodes is read, and written as it was" {
   expect policy.ends_with(",199998") and options_in("rw,{policy}") == ["rw", policy]
   expect write_line(mount_with("rw,{policy}")) == line_with("rw,{policy}").bytes
 }
+
+test "one comma at the end of a column begins no option, as text or bytes" {
+  cases: List<(Text, List<Text>, Text)> = [
+    (
+      `context="a,b",mpol=bind:0,2,`,
+      [`context="a,b"`, "mpol=bind:0,2"],
+      `context=\042a\054b\042,mpol=bind:0,2`,
+    ),
+    ("a,", ["a"], "a"),
+    ("a,,", ["a", ""], "a,,"),
+  ]
+  (column, options, written) = each(cases)
+  expect options_in(column) == options and is_written_as(options, written)
+
+  bytes = read_line<Mount<List<u8>>>(line_with(column))
+  expect bytes.super_options == options.map(option => copy option.bytes)
+  expect write_line(bytes) == line_with(written).bytes
+}

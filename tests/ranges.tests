@@ -1,4 +1,4 @@
-import mountinfo { Range, ReadError, Record, read_line }
+import mountinfo { Range, ReadError, Record, read_line, write_line }
 
 type Id = Int where 0 < it < 1000
 type Group = Id where it >= 10
@@ -73,4 +73,16 @@ test "any number is either read exactly or refused" (number: i128) {
       and error.field == "major"
       and error.problem == :out_of_range(Range { low: 0, high: 4095 })
   }
+}
+
+data Signed { mount_id: u8, parent_id: i8, major: Int, shared: Int? }
+
+test "a number may have a sign or leading zeros, and is written in its plainest form" {
+  line = "-0 -0128 +007:3 / / rw shared:-02 - t s rw"
+  signed = read_line<Signed>(line)
+  expect signed == Signed { mount_id: 0, parent_id: -128, major: 7, shared: -2 }
+  expect write_line(signed) == "0 -128 7:0 none none none shared:-2 - none none none".bytes
+  expect read_line<Signed>(line.replace("-0128", "-129")) fails ReadError(error)
+    and error.field == "parent_id"
+    and error.problem == :out_of_range(Range { low: -128, high: 127 })
 }

@@ -118,3 +118,15 @@ test "a record's own rules are kept" {
     ..,
   }
 }
+
+data Point { mount_point: Text }
+
+test "a column that the record lacks may hold anything, but the line's layout is still checked" {
+  expect read_line<Point>(`x y a:b \377 /m \377 shared:z - \377 \377 \377`).mount_point == "/m"
+
+  (line, words) = each(
+    ("1 2 3 / /m rw - t s rw", "minor is missing"),
+    ("1 2 0:3 / /m rw unbindable unbindable - t s rw", "unbindable is given more than once"),
+  )
+  expect error_of<Point>(line) == "line 1: {words}: {line}"
+}

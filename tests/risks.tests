@@ -89,3 +89,34 @@ test "a mount that the plan leaves puts nothing at risk" {
   covered = "{bound_dev()}\n6 1 0:9 / /mnt rw - tmpfs t rw"
   expect at_risk(covered, "/mnt/scratch").is_empty() and at_risk(covered, "/mnt") == [3]
 }
+
+test "the mounts at risk come once each in list order, even hidden ones that two steps reach" {
+  text = """
+    8 7 0:6 / /c/x rw - t s rw
+    1 0 0:1 / / rw - t s rw
+    2 1 0:5 / /a/1 rw shared:2 - t s rw
+    3 2 0:6 / /a/1/x rw - t s rw
+    4 1 0:5 / /a/2 rw shared:2 - t s rw
+    5 4 0:6 / /a/2/x rw - t s rw
+    7 1 0:5 / /c rw master:2 - t s rw
+    9 7 0:9 / /c rw - t s rw
+    10 1 0:5 /x /d rw shared:2 - t s rw
+    6 10 0:6 / /d rw - t s rw
+    """
+  tree = make_tree(read_table<Mount>(text))
+  expect ids_of(tree.hidden()) == [8, 7, 10]
+  expect ids_of(tree.unmount_plan("/a").steps) == [5, 4, 3, 2]
+
+  expect at_risk(text, "/a") == [8, 6]
+  expect at_risk(text, "/d") == [8, 3, 5]
+  expect at_risk(text, "/c").is_empty()
+}
+
+test "a tree of no mounts has none at risk, and still refuses a bad folder" {
+  expect at_risk("", "/a").is_empty()
+  expect at_risk("", "../a") fails PathError(error)
+    and "{error}" == "the path doesn't begin with /: ../a"
+  expect at_risk("", "/a\u{1b}/..") fails PathError(error)
+    and "{error}" == "the path has . or .. as a name: /a\u{fffd}/.."
+    and error.path == "/a\u{1b}/..".bytes
+}

@@ -1,4 +1,4 @@
-import mountinfo { Record, read_line, write_line }
+import mountinfo { ReadError, Record, read_line, write_line }
 
 type Id = Int where 1 <= it <= 999
 
@@ -48,4 +48,18 @@ test "a value can't forge a tag, a dash or a line" {
 test "any record reads back" (mount: Mount, few: Few) {
   expect read_line<Mount>(write_line(mount)) == mount
   expect read_line<Few>(write_line(few)) == few
+}
+
+data Tags { shared: Int?, master: Int?, propagate_from: Int?, unbindable: Bool }
+
+test "tags are written in the kernel's order, and an unknown one is lost" {
+  line = "1 2 0:3 / / rw unbindable propagate_from:3 future:9 master:2 shared:1 - t s rw"
+  expect written(read_line<Tags>(line))
+    == "0 0 0:0 none none none shared:1 master:2 propagate_from:3 unbindable - none none none"
+}
+
+test "a tag's number is all that follows its first colon" {
+  expect read_line<Tags>("1 2 0:3 / / rw shared:1:2 - t s rw") fails ReadError(error)
+    and error.field == "shared"
+    and error.problem == :not_a_number
 }
