@@ -7,13 +7,13 @@ must be proved
 import ./mountinfo { Problem, ReadError, Record, read_line, read_table, write_line, write_table }
 import ./src/column { Column, tag_columns }
 import ./src/line { cell_of, dash_of, is_at_fault, is_well_formed, tags_of }
+import ./src/mount_option { MountOption }
 import ./src/octal
-import ./src/options
+import ./src/options { has_options, option_words, options_are_a_word }
 import ./src/path { names_of }
 import ./src/pieces
 import ./src/policy { is_node }
 import ./src/record
-import ./src/value { Option, has_options, option_words, options_are_a_word, read_options }
 
 part proofs/copies, proofs/line_ends, proofs/policies, proofs/refusals, proofs/trees
 
@@ -190,7 +190,8 @@ pub proof fn options_end_at_commas(line: [u8]) {
 
 // `has_options` sees an option through `to_bytes`, as the code does, so a slip there would hide.
 pub proof fn options_are_their_bytes(text: Text, bytes: List<u8>) {
-  claim Option.to_bytes<Text>(text) == text.bytes and Option.to_bytes<List<u8>>(bytes) == bytes
+  claim MountOption.to_bytes<Text>(text) == text.bytes
+    and MountOption.to_bytes<List<u8>>(bytes) == bytes
 }
 
 pub proof fn options_read_back(texts: Options, bytes: ByteOptions) {
@@ -218,7 +219,7 @@ pub proof fn both_types_agree(line: [u8]) {
 }
 
 proof fn lists_agree(word: [u8]) {
-  claim if read_options<Text>(word) returns texts and read_options<List<u8>>(word) returns bytes {
+  claim if options.read<Text>(word) returns texts and options.read<List<u8>>(word) returns bytes {
     are_same(texts, bytes)
   }
 }

@@ -26,8 +26,8 @@ proof fn spelled_options_are_read(line: [u8], whole: Whole, bytes: ByteOptions) 
   options_may_be_any_bytes(line)
   prove bare(line) == line
   prove option_words(whole.options) == option_words(bytes.options)
-  prove cell_of(line, :options) == pieces.joined(option_words(bytes.options), ',')
-  prove cell_of(line, :super_options) == pieces.joined(option_words(bytes.super_options), ',')
+  prove cell_of(line, :options) == options.word_of(bytes.options)
+  prove cell_of(line, :super_options) == options.word_of(bytes.super_options)
 }
 
 proof fn whole_has_the_options(line: [u8]) {

@@ -42,7 +42,7 @@ pub proof fn printed_policies_stay_whole(word: [u8], mode: [u8], ranges: [(u32, 
   prove every range in ranges { is_node(printed_range(range.0, range.1)) }
   pieces.splits_back(nodes, ',')
   policy.lists_are_plain(nodes.join(","))
-  options.is_bare_after("mpol=" + mode, nodes.join(","))
+  options.mode_and_nodes_read_as_policy("mpol=" + mode, nodes.join(","))
   expected: [[u8]] = ["rw", printed, "noswap"]
   prove word == pieces.joined(expected, ',')
   options.joining_is_split(expected)

@@ -3,7 +3,7 @@
 import ./column { Column, tag_columns }
 import ./pieces
 import ./line { cell_of, dash_of, is_well_formed, tags_of, tags_named }
-import ./value { is_word }
+import ./word { is_word }
 
 // One for each column, in order. It's none if the line is to lack that tag, or if the record has no
 // field for that column.

@@ -3,8 +3,10 @@
 
 import type_parts { Optional }
 import ./column { Kind }
+import ./options { is_copy_of }
 import ./problem { Problem }
-import ./value { Value, is_copy_of, is_word }
+import ./value { Value }
+import ./word { is_word }
 
 pub trait Field: Owned {
   else "A field can be an integer, an optional integer, Text, List<u8>, List<Text>, List<List<u8>> or Bool."

@@ -14,10 +14,19 @@ pub spec fn is_node(bytes: [u8]) -> Bool {
   is_number(first) and if rest is some(last) { is_number(last) }
 }
 
+// This is asked of an option's own bytes, to decide how it's written. Anything may stand before the
+// colon, even a comma, since writing will escape that part.
 pub spec fn is_policy(option: [u8]) -> Bool {
   option.starts_with("mpol=")
     and option.cut(':').1 is some(nodes)
     and every node in nodes.parts(',') { is_node(node) }
+}
+
+// This is asked of bytes as they stand in a column, escapes and all, where a comma before the colon
+// would end the option. So `mpol=a,b:0` is a policy, but only `mpol=a\054b:0` reads as one.
+pub spec fn reads_as_policy(word: [u8]) -> Bool {
+  parts = word.parts(',')
+  is_policy(parts[0]) and every part in parts[1..] { is_node(part) }
 }
 
 pub fn matches_node(bytes: [u8]) -> Bool {

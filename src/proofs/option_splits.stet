@@ -6,7 +6,7 @@ spec fn parts_of(options: [[u8]]) -> [[u8]] { options.flat_map(option => option.
 
 pub spec fn can_be_joined(options: [[u8]]) -> Bool {
   has_whole_policies(options) and every option in options {
-    not option.has('"') and (not option.has(',') or is_bare_policy(option))
+    not option.has('"') and (not option.has(',') or reads_as_policy(option))
   }
 }
 
@@ -83,7 +83,7 @@ proof fn first_is_longest(options: [[u8]], others: [[u8]]) {
   count = options[0].parts(',').size
   if count < others[0].parts(',').size {
     // Then the shorter one would be a policy with a node just after it.
-    prove is_bare_policy(options[0])
+    prove reads_as_policy(options[0])
     prove options[1].parts(',')[0] == others[0].parts(',')[count]
   }
 }
@@ -93,10 +93,10 @@ proof fn begins_with_first(options: [[u8]]) {
   claim parts_of(options) == options[0].parts(',') + parts_of(options[1..])
 }
 
-pub proof fn is_bare_after(mode: [u8], nodes: [u8]) {
+pub proof fn mode_and_nodes_read_as_policy(mode: [u8], nodes: [u8]) {
   require mode.starts_with("mpol="), not mode.has(':'), not mode.has(',')
   require every node in nodes.parts(',') { is_node(node) }
-  claim is_bare_policy(mode + [':'] + nodes)
+  claim reads_as_policy(mode + [':'] + nodes)
 
   (first, _) = nodes.cut(',')
   prove (mode + [':'] + nodes).parts(',') == [mode + [':'] + first] + nodes.parts(',')[1..]

@@ -1,13 +1,32 @@
 // An option's word is a policy just if the option is, and is never taken into the one before it.
 
-part of value
+part of options
+
+pub proof fn options_are_a_word<T: MountOption>(items: [T]) {
+  spec word = word_of(items)
+
+  claim is_word(word) and not word.has('"') and is_split(word, option_words(items))
+  claim are_unescaped(items, option_words(items)) and not word.has('\r')
+
+  prove every at in 0..items.size {
+    spells_option(option_words(items)[at], items[at].to_bytes(), option_before(items, at))
+  } by {
+    option_is_spelled(items[at].to_bytes(), option_before(items, at))
+  }
+
+  joining_is_split(option_words(items))
+  pieces.has_no_other_byte(option_words(items), ',', ' ')
+  pieces.has_no_other_byte(option_words(items), ',', '\t')
+  pieces.has_no_other_byte(option_words(items), ',', '\n')
+  pieces.has_no_other_byte(option_words(items), ',', '\r')
+}
 
 spec fn spells_option(word: [u8], option: [u8], previous: [u8]) -> Bool {
   is_word(word)
     and not word.has('"')
     and not word.has('\r')
     and octal.unescaped(word) == option
-    and options.is_bare_policy(word) == is_policy(option)
+    and reads_as_policy(word) == is_policy(option)
     and (not word.has(',') or is_policy(option))
     and not (is_node(word) and is_policy(previous))
 }
@@ -38,7 +57,7 @@ proof fn policy_is_spelled(option: [u8], previous: [u8]) {
   prove option[..colon] == "mpol=" + option[5..colon]
   octal.keeps_byte(option[..colon], reserved_in_option, ':')
   prove mode + option[colon..] == mode + [':'] + nodes
-  options.is_bare_after(mode, nodes)
+  mode_and_nodes_read_as_policy(mode, nodes)
   policy.lists_are_plain(nodes)
   octal.plain_is_unescaped(option[colon..])
   octal.reads_back_before(option[..colon], reserved_in_option, option[colon..])
@@ -85,9 +104,9 @@ proof fn escaping_makes_no_policy(option: [u8], reserved: [u8]) {
   octal.plain_start_is_unescaped("mpol=", word[5..])
 }
 
-proof fn writing_makes_a_copy<T: Option>(items: [T], word: [u8], words: [[u8]]) {
-  require options.is_split(word, words), are_unescaped(items, words)
-  claim is_copy_of(pieces.joined(option_words(items), ','), word)
+proof fn writing_makes_a_copy<T: MountOption>(items: [T], word: [u8], words: [[u8]]) {
+  require is_split(word, words), are_unescaped(items, words)
+  claim is_copy_of(word_of(items), word)
 
   options_are_a_word(items)
   copies = option_words(items)
