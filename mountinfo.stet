@@ -9,6 +9,7 @@ must only panic explicitly
 import printf
 import ./src/column
 import ./src/layout { Layout }
+import ./src/line_end { without_end }
 import ./src/links
 import ./src/path { names_of, problem_with }
 import ./src/pieces
@@ -45,13 +46,10 @@ ReadError is Shown {
   }
 }
 
-// A line's end is a carriage return, a newline, both in that order, or neither.
-internal spec fn without_end(line: [u8]) -> [u8] {
-  line.strip_suffix("\r\n") else line.strip_suffix("\n") else line.strip_suffix("\r") else line
-}
-
 // Reads one line, with or without its end. `line_number` is only for the error.
 pub fn read_line<R: Record>(line: [u8], line_number: Int = 1) -> R fails ReadError {
+  claim if succeeds { reads_as(line, line_number, result) }
+  claim if fails error { is_refused_with<R>(line, error) }
   claim if fails error {
     error.line_number == line_number and error.line == without_end(line)
   }
@@ -60,14 +58,14 @@ pub fn read_line<R: Record>(line: [u8], line_number: Int = 1) -> R fails ReadErr
     if record.spells(without_end(line), mount) { succeeds and identical(result, mount) }
   }
 
-  front = line.strip_suffix("\n") else line
-  read_bare<R>(front.strip_suffix("\r") else front, line_number)
+  read_content<R>(line_end.strip(line), line_number)
 }
 
-fn read_bare<R: Record>(bare: [u8], line_number: Int) -> R fails ReadError {
-  record.read<R>(bare) catch fault {
+// `content` is a line without its end.
+fn read_content<R: Record>(content: [u8], line_number: Int) -> R fails ReadError {
+  record.read<R>(content) catch fault {
     field = fault.column.map(column => record.field_name<R>(column))
-    fail ReadError { line_number, line: bare, field, problem: fault.problem }
+    fail ReadError { line_number, line: content, field, problem: fault.problem }
   }
 }
 
@@ -78,35 +76,6 @@ pub fn write_line<R: Record>(mount: R) -> List<u8> {
   claim identical(read_line<R>(result), mount)
 
   record.write(mount)
-}
-
-spec fn spells_table<R: Record>(text: [u8], mounts: [R]) -> Bool {
-  lines = pieces.pieces_of(text, '\n')
-  lines.size == mounts.size
-    and every at in 0..mounts.size { record.spells(without_end(lines[at]), mounts[at]) }
-}
-
-// These two name `read_bare` too, so that a proof can compare tables whose line ends differ.
-spec fn are_read_from<R: Record>(mounts: [R], lines: [[u8]]) -> Bool {
-  mounts.size == lines.size and every at in 0..lines.size {
-    read_line<R>(lines[at], at + 1) returns mount
-      and identical(mounts[at], mount)
-      and read_bare<R>(without_end(lines[at]), at + 1) returns bare
-      and identical(mounts[at], bare)
-  }
-}
-
-spec fn is_first_error<R: Record>(error: ReadError, lines: [[u8]]) -> Bool {
-  number = error.line_number
-  1 <= number <= lines.size
-    and read_line<R>(lines[number - 1], number) fails own
-    and own == error
-    and read_bare<R>(without_end(lines[number - 1]), number) fails bare
-    and bare == error
-    and every at in 0..number - 1 {
-      read_line<R>(lines[at], at + 1) succeeds
-        and read_bare<R>(without_end(lines[at]), at + 1) succeeds
-    }
 }
 
 // Reads every line, and fails at the first that won't read.
@@ -251,12 +220,6 @@ pub fn Tree.at_risk<R: Record + Copy>(self, folder: [u8]) -> List<R> fails PathE
   @records(risk.find(@layout.mounts, sharing, checked, @layout.plan(checked).steps))
 }
 
-spec fn Tree.are_at(self, positions: [Int], records: [R]) -> Bool {
-  records.size == positions.size and every index, at in positions {
-    0 <= at < @mounts.size and identical(records[index], @mounts[at])
-  }
-}
-
 fn Tree.records<R: Record + Copy>(self, positions: [Int]) -> List<R> {
   proved require every at in positions { 0 <= at < @mounts.size }
   claim @are_at(positions, result)
@@ -264,10 +227,46 @@ fn Tree.records<R: Record + Copy>(self, positions: [Int]) -> List<R> {
   positions.map(at => @mounts[at])
 }
 
-spec fn is_refusal(path: [u8], error: PathError) -> Bool {
-  error.path == path and error.problem == problem_with(path)
-}
-
 fn checked_path(given: [u8]) -> path.Path fails PathError {
   path.split(given) catch problem { fail PathError { path: given, problem } }
+}
+
+// The rest are the terms that the claims above use.
+
+spec fn spells_table<R: Record>(text: [u8], mounts: [R]) -> Bool {
+  lines = pieces.pieces_of(text, '\n')
+  lines.size == mounts.size
+    and every at in 0..mounts.size { record.spells(without_end(lines[at]), mounts[at]) }
+}
+
+// These two are `read_line`'s answers. They're put in terms of a line's content, so that a proof
+// can compare tables whose line ends differ.
+spec fn reads_as<R: Record>(line: [u8], number: Int, mount: R) -> Bool {
+  read_content<R>(without_end(line), number) returns own and identical(mount, own)
+}
+
+spec fn is_refused_with<R: Record>(line: [u8], error: ReadError) -> Bool {
+  read_content<R>(without_end(line), error.line_number) fails own and own == error
+}
+
+spec fn are_read_from<R: Record>(mounts: [R], lines: [[u8]]) -> Bool {
+  mounts.size == lines.size
+    and every at in 0..lines.size { reads_as(lines[at], at + 1, mounts[at]) }
+}
+
+spec fn is_first_error<R: Record>(error: ReadError, lines: [[u8]]) -> Bool {
+  number = error.line_number
+  1 <= number <= lines.size
+    and is_refused_with<R>(lines[number - 1], error)
+    and every at in 0..number - 1 { read_content<R>(without_end(lines[at]), at + 1) succeeds }
+}
+
+spec fn Tree.are_at(self, positions: [Int], records: [R]) -> Bool {
+  records.size == positions.size and every index, at in positions {
+    0 <= at < @mounts.size and identical(records[index], @mounts[at])
+  }
+}
+
+spec fn is_refusal(path: [u8], error: PathError) -> Bool {
+  error.path == path and error.problem == problem_with(path)
 }

@@ -7,6 +7,7 @@ must be proved
 import ./mountinfo { Problem, ReadError, Record, read_line, read_table, write_line, write_table }
 import ./src/column { Column, tag_columns }
 import ./src/line { cell_of, dash_of, is_at_fault, is_well_formed, tags_of }
+import ./src/line_end { without_end }
 import ./src/mount_option { MountOption }
 import ./src/octal
 import ./src/options { has_options, option_words, options_are_a_word }
@@ -69,6 +70,18 @@ pub proof fn tables_are_read_by_line(text: [u8]) {
   }
 }
 
+// A table is refused with the very error that `read_line` gives for its first bad line.
+pub proof fn tables_fail_by_line(text: [u8]) {
+  spec lines = pieces.pieces_of(text, '\n')
+
+  claim if read_table<Whole>(text) fails error {
+    1 <= error.line_number <= lines.size
+      and read_line<Whole>(lines[error.line_number - 1], error.line_number) fails own
+      and own == error
+      and every at in 0..error.line_number - 1 { read_line<Whole>(lines[at], at + 1) succeeds }
+  }
+}
+
 // A path that's just a dash would be taken for the end of the tags.
 spec fn escaped_path(path: [u8]) -> [u8] {
   if path == "-" { `\055`.bytes } else { octal.escaped(path, "") }
@@ -112,13 +125,8 @@ proof fn three_words_follow_the_dash(line: [u8], whole: Whole) {
   prove cell_of(line, :super_options) is some(word) and not word.has(' ')
 }
 
-spec fn bare(line: [u8]) -> [u8] {
-  front = line.strip_suffix("\n") else line
-  front.strip_suffix("\r") else front
-}
-
 spec fn number_in(line: [u8], column: Column) -> Int? {
-  parsed_int(try cell_of(bare(line), column))
+  parsed_int(try cell_of(without_end(line), column))
 }
 
 // A field can't hold a number outside its range, so this says that a line which has one is refused.
@@ -141,7 +149,7 @@ pub proof fn numbers_are_exact(line: [u8]) {
 }
 
 spec fn text_in(line: [u8], column: Column) -> [u8]? {
-  octal.unescaped(try cell_of(bare(line), column))
+  octal.unescaped(try cell_of(without_end(line), column))
 }
 
 // However the line spells it, a text is its own column with the escapes undone.
@@ -160,7 +168,7 @@ pub proof fn texts_are_unescaped(line: [u8]) {
 
 // The kernel escapes more than `write_line` does, such as a `#` in a source.
 pub proof fn more_may_be_escaped(line: [u8], source: [u8], also_escaped: [u8]) {
-  require cell_of(bare(line), :source) == octal.escaped(source, also_escaped)
+  require cell_of(without_end(line), :source) == octal.escaped(source, also_escaped)
 
   claim if read_line<Whole>(line) returns whole { whole.source.bytes == source }
 
@@ -174,16 +182,16 @@ pub data ByteOptions { options: List<List<u8>>, super_options: List<List<u8>> }
 // No escape or quote can forge an option or hide one.
 pub proof fn options_end_at_commas(line: [u8]) {
   claim if read_line<Options>(line) returns mount {
-    cell_of(bare(line), :options) is some(word)
+    cell_of(without_end(line), :options) is some(word)
       and has_options(word, mount.options)
-      and cell_of(bare(line), :super_options) is some(super_word)
+      and cell_of(without_end(line), :super_options) is some(super_word)
       and has_options(super_word, mount.super_options)
   }
 
   claim if read_line<ByteOptions>(line) returns mount {
-    cell_of(bare(line), :options) is some(word)
+    cell_of(without_end(line), :options) is some(word)
       and has_options(word, mount.options)
-      and cell_of(bare(line), :super_options) is some(super_word)
+      and cell_of(without_end(line), :super_options) is some(super_word)
       and has_options(super_word, mount.super_options)
   }
 }
@@ -201,7 +209,7 @@ pub proof fn options_read_back(texts: Options, bytes: ByteOptions) {
 
 // No option can get a line refused, so none can stop a table from being read.
 pub proof fn options_may_be_any_bytes(line: [u8]) {
-  claim (read_line<ByteOptions>(line) succeeds) == is_well_formed(bare(line))
+  claim (read_line<ByteOptions>(line) succeeds) == is_well_formed(without_end(line))
 }
 
 spec fn are_same(texts: [Text], bytes: [List<u8>]) -> Bool {
@@ -214,8 +222,8 @@ pub proof fn both_types_agree(line: [u8]) {
     are_same(texts.options, bytes.options) and are_same(texts.super_options, bytes.super_options)
   }
 
-  lists_agree(cell_of(bare(line), :options) else [])
-  lists_agree(cell_of(bare(line), :super_options) else [])
+  lists_agree(cell_of(without_end(line), :options) else [])
+  lists_agree(cell_of(without_end(line), :super_options) else [])
 }
 
 proof fn lists_agree(word: [u8]) {
@@ -249,7 +257,7 @@ pub proof fn tags_stand_before_the_dash(line: [u8], front: [u8]) {
   claim if read_line<Tags>(line) returns tags { are_among(tags, front.parts(' ')[6..]) }
 
   tags_are_read(line)
-  tags_are_in_front(bare(line), front)
+  tags_are_in_front(without_end(line), front)
 }
 
 // Two lines that differ only past a lone dash have the same tags.
@@ -262,13 +270,13 @@ pub proof fn the_rest_makes_no_tag(line: [u8], other: [u8], front: [u8]) {
 
   tags_are_read(line)
   tags_are_read(other)
-  tags_are_in_front(bare(line), front)
-  tags_are_in_front(bare(other), front)
+  tags_are_in_front(without_end(line), front)
+  tags_are_in_front(without_end(other), front)
 }
 
 proof fn tags_are_read(line: [u8]) {
   claim if read_line<Tags>(line) returns tags {
-    dash_of(bare(line)) >= 6 and are_among(tags, tags_of(bare(line)))
+    dash_of(without_end(line)) >= 6 and are_among(tags, tags_of(without_end(line)))
   }
 }
 

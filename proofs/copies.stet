@@ -24,7 +24,7 @@ proof fn spelled_options_are_read(line: [u8], whole: Whole, bytes: ByteOptions) 
   claim read_line<ByteOptions>(line) == bytes
 
   options_may_be_any_bytes(line)
-  prove bare(line) == line
+  prove without_end(line) == line
   prove option_words(whole.options) == option_words(bytes.options)
   prove cell_of(line, :options) == options.word_of(bytes.options)
   prove cell_of(line, :super_options) == options.word_of(bytes.super_options)
@@ -32,11 +32,11 @@ proof fn spelled_options_are_read(line: [u8], whole: Whole, bytes: ByteOptions) 
 
 proof fn whole_has_the_options(line: [u8]) {
   claim if read_line<Whole>(line) returns whole {
-    is_well_formed(bare(line))
+    is_well_formed(without_end(line))
       and if read_line<ByteOptions>(line) returns bytes {
         are_same(whole.options, bytes.options) and whole.super_options == bytes.super_options
       }
   }
 
-  lists_agree(cell_of(bare(line), :options) else [])
+  lists_agree(cell_of(without_end(line), :options) else [])
 }

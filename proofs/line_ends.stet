@@ -17,9 +17,8 @@ pub proof fn captures_read_alike(text: [u8], captured: [u8]) {
 spec fn have_same_lines(text: [u8], other: [u8]) -> Bool {
   lines = pieces.pieces_of(text, '\n')
   others = pieces.pieces_of(other, '\n')
-  lines.size == others.size and every at in 0..lines.size {
-    mountinfo.without_end(lines[at]) == mountinfo.without_end(others[at])
-  }
+  lines.size == others.size
+    and every at in 0..lines.size { without_end(lines[at]) == without_end(others[at]) }
 }
 
 proof fn capture_has_the_same_lines(text: [u8], captured: [u8]) {

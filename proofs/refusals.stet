@@ -63,15 +63,15 @@ pub proof fn errors_name_the_bad_field(line: [u8]) {
   claim if read_line<Whole>(line) fails error {
     if error.field is some(name) {
       Column.from_name(name) is some(column)
-        and (is_at_fault(bare(line), column, error.problem)
-          or is_bad_for_whole(column, cell_of(bare(line), column), error.problem))
+        and (is_at_fault(without_end(line), column, error.problem)
+          or is_bad_for_whole(column, cell_of(without_end(line), column), error.problem))
     } else {
-      is_at_fault(bare(line), none, error.problem)
+      is_at_fault(without_end(line), none, error.problem)
     }
   }
 
-  if record.read<Whole>(bare(line)) fails fault and fault.column is some(column) {
-    refusals_are_right(column, cell_of(bare(line), column), fault.problem)
+  if record.read<Whole>(without_end(line)) fails fault and fault.column is some(column) {
+    refusals_are_right(column, cell_of(without_end(line), column), fault.problem)
   }
 }
 
@@ -80,17 +80,17 @@ pub proof fn errors_use_the_records_names(line: [u8]) {
   claim if read_line<Partial>(line) fails error {
     if error.field is some(name) {
       partial_column(name) is some(column)
-        and (is_at_fault(bare(line), column, error.problem)
-          or is_bad_for_partial(column, cell_of(bare(line), column), error.problem))
+        and (is_at_fault(without_end(line), column, error.problem)
+          or is_bad_for_partial(column, cell_of(without_end(line), column), error.problem))
     } else {
-      is_at_fault(bare(line), none, error.problem)
-        or breaks_partials_rule(bare(line), error.problem)
+      is_at_fault(without_end(line), none, error.problem)
+        or breaks_partials_rule(without_end(line), error.problem)
     }
   }
 
-  rule_is_broken(bare(line))
-  if record.read<Partial>(bare(line)) fails fault and fault.column is some(column) {
-    refusals_are_right(column, cell_of(bare(line), column), fault.problem)
+  rule_is_broken(without_end(line))
+  if record.read<Partial>(without_end(line)) fails fault and fault.column is some(column) {
+    refusals_are_right(column, cell_of(without_end(line), column), fault.problem)
   }
 }
 

@@ -1,8 +1,9 @@
 // Puts a line together from its cells.
 
 import ./column { Column, tag_columns }
-import ./pieces
 import ./line { cell_of, dash_of, is_well_formed, tags_of, tags_named }
+import ./line_end { can_stand_last }
+import ./pieces
 import ./word { is_word }
 
 // One for each column, in order. It's none if the line is to lack that tag, or if the record has no
@@ -17,7 +18,7 @@ pub spec fn are_words(cells: Cells) -> Bool {
 
 // The last column has nothing that could be taken for part of the line's end.
 pub spec fn end_plainly(cells: Cells) -> Bool {
-  if cells[Int(Column.super_options)] is some(last) { not last.has('\r') }
+  if cells[Int(Column.super_options)] is some(last) { can_stand_last(last) }
 }
 
 // The line has each cell that's given, and no tag that isn't.

@@ -3,6 +3,7 @@
 
 import type_parts { Optional }
 import ./column { Kind }
+import ./line_end { can_stand_last }
 import ./options { is_copy_of }
 import ./problem { Problem }
 import ./value { Value }
@@ -18,7 +19,8 @@ pub trait Field: Owned {
   to_cell(self) -> List<u8>?
     claim result == @cell()
     claim if result is some(word) { is_word(word) }
-    claim if Self.can_hold(:options) and result is some(word) { not word.has('\r') }
+    // Options may be a line's last column, so `cells.end_plainly` relies on this.
+    claim if Self.can_hold(:options) and result is some(word) { can_stand_last(word) }
 
   from_cell(cell: [u8]?) -> Self fails Problem
     claim every field: Self {

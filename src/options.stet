@@ -1,6 +1,7 @@
 // Reads and writes a column of options. The kernel escapes a comma that's inside a value, so the
 // column has to be split before it's unescaped.
 
+import ./line_end { can_stand_last }
 import ./mount_option { MountOption }
 import ./octal
 import ./pieces
@@ -174,7 +175,7 @@ fn parts_in_policy(parts: [[u8]]) -> Int? {
 }
 
 pub fn write<T: MountOption>(items: [T]) -> List<u8> {
-  claim result == word_of(items) and is_word(result) and not result.has('\r')
+  claim result == word_of(items) and is_word(result) and can_stand_last(result)
 
   proof options_are_a_word(items)
   words = List.filled_by(

@@ -3,6 +3,7 @@
 import type_parts { Unmet }
 import ./column { Kind }
 import ./integer { Integer }
+import ./line_end { can_stand_last }
 import ./mount_option { MountOption }
 import ./octal
 import ./options
@@ -20,7 +21,8 @@ pub trait Value: Owned reads, builds {
 
   to_word(self) -> List<u8>
     claim result == @word() and is_word(result)
-    claim if Self.kind == :options { not result.has('\r') }
+    // Options may be a line's last column. `Field.to_cell` passes this on to `cells.end_plainly`.
+    claim if Self.kind == :options { can_stand_last(result) }
 
   from_word(word: [u8]) -> Self fails Problem
     claim every value: Self {
@@ -82,7 +84,7 @@ pub Text is Value {
   fn from_word(word: [u8]) -> Text fails Problem { read_text(word) }
 }
 
-// A list is spelled by the type of its items.
+// A list is spelled by the type of its items. These claims are those that it needs to be a Value.
 pub trait Item: Owned {
   const list_kind: Kind
 
@@ -90,7 +92,7 @@ pub trait Item: Owned {
 
   write_list(items: [Self]) -> List<u8>
     claim result == Self.list_word(items) and is_word(result)
-    claim if Self.list_kind == :options { not result.has('\r') }
+    claim if Self.list_kind == :options { can_stand_last(result) }
 
   read_list(word: [u8]) -> List<Self> fails Problem
     claim every items: List<Self> {

@@ -6,7 +6,7 @@ pub proof fn options_are_a_word<T: MountOption>(items: [T]) {
   spec word = word_of(items)
 
   claim is_word(word) and not word.has('"') and is_split(word, option_words(items))
-  claim are_unescaped(items, option_words(items)) and not word.has('\r')
+  claim are_unescaped(items, option_words(items)) and can_stand_last(word)
 
   prove every at in 0..items.size {
     spells_option(option_words(items)[at], items[at].to_bytes(), option_before(items, at))
