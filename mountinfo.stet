@@ -8,15 +8,15 @@ must only panic explicitly
 
 import printf
 import ./src/column
-import ./src/layout { Layout }
 import ./src/line_end { without_end }
-import ./src/links
-import ./src/path { names_of, problem_with }
 import ./src/pieces
 import ./src/problem
 import ./src/record
-import ./src/risk
-import ./src/walk
+import ./src/tree/hierarchy { Hierarchy }
+import ./src/tree/links
+import ./src/tree/path { names_of, problem_with }
+import ./src/tree/risk
+import ./src/tree/walk
 
 // Any `data` record is one. A line such as `Mount is Record { target as :mount_point }` gives a
 // field a name of its own.
@@ -135,8 +135,8 @@ PathError is Shown {
 }
 
 // A list of records, and how their mounts cover one another.
-pub type Tree<R: Record> { mounts: List<R>, layout: Layout }
-  claim @mounts.size == @layout.mounts.size
+pub type Tree<R: Record> { mounts: List<R>, hierarchy: Hierarchy }
+  claim @mounts.size == @hierarchy.mounts.size
 
 // The record needs fields for `mount_id`, `parent_id` and `mount_point`. A list that isn't a tree
 // is refused, since a table that changed while it was read would give a dangerous plan.
@@ -145,7 +145,7 @@ pub fn make_tree<R: Record>(take mounts: List<R>) -> Tree<R> fails TreeError {
 
   claim if succeeds {
     identical(result.mounts, old mounts)
-      and links.are_linked(entries, result.layout.mounts)
+      and links.are_linked(entries, result.hierarchy.mounts)
       and every check in 1..=5 { links.passes(entries, check) }
   }
 
@@ -154,29 +154,29 @@ pub fn make_tree<R: Record>(take mounts: List<R>) -> Tree<R> fails TreeError {
       and error.field == record.field_name<R>(links.column_of(error.problem))
   }
 
-  layout = Layout(mounts.map(mount => record.entry(mount))) catch flaw {
+  hierarchy = Hierarchy(mounts.map(mount => record.entry(mount))) catch flaw {
     field = record.field_name<R>(links.column_of(flaw.problem))
     fail TreeError { line_number: flaw.at + 1, field, problem: flaw.problem }
   }
 
-  Tree { mounts, layout }
+  Tree { mounts, hierarchy }
 }
 
 // Returns the mount that the kernel would reach by this path, which is text or bytes.
 pub fn Tree.holder<R: Record + Copy>(self, path: [u8]) -> R? fails PathError {
-  spec holder = walk.holder_of(@layout.mounts, [], names_of(path))
+  spec holder = walk.holder_of(@hierarchy.mounts, [], names_of(path))
 
   claim if fails error { is_refusal(path, error) } else { problem_with(path) is none }
   claim if succeeds { identical(result, @mounts.get(holder else -1)) }
 
-  @mounts[try @layout.holder(checked_path(path))]
+  @mounts[try @hierarchy.holder(checked_path(path))]
 }
 
 // Returns the mounts that don't hold their own mount point, in list order.
 pub fn Tree.hidden<R: Record + Copy>(self) -> List<R> {
-  claim @are_at(walk.hidden_of(@layout.mounts), result)
+  claim @are_at(walk.hidden_of(@hierarchy.mounts), result)
 
-  @records(@layout.hidden())
+  @records(@hierarchy.hidden())
 }
 
 // Each mount on or below the folder is in one of these lists.
@@ -188,18 +188,18 @@ pub data Plan<R: Record> {
 
 pub fn Tree.unmount_plan<R: Record + Copy>(self, folder: [u8]) -> Plan<R> fails PathError {
   spec names = names_of(folder)
-  spec steps = walk.steps_of(@layout.mounts, names, @layout.turns.order)
+  spec steps = walk.steps_of(@hierarchy.mounts, names, @hierarchy.turns.order)
 
   claim if fails error { is_refusal(folder, error) } else { problem_with(folder) is none }
   claim if succeeds {
-    @are_at(steps, result.steps) and walk.are_safe(@layout.mounts, names, steps)
+    @are_at(steps, result.steps) and walk.are_safe(@hierarchy.mounts, names, steps)
   }
 
   claim if succeeds {
-    @are_at(walk.left_of(@layout.mounts, names, steps), result.left)
+    @are_at(walk.left_of(@hierarchy.mounts, names, steps), result.left)
   }
 
-  plan = @layout.plan(checked_path(folder))
+  plan = @hierarchy.plan(checked_path(folder))
   Plan { steps: @records(plan.steps), left: @records(plan.left) }
 }
 
@@ -207,17 +207,17 @@ pub fn Tree.unmount_plan<R: Record + Copy>(self, folder: [u8]) -> Plan<R> fails 
 // record needs fields for `root`, `shared`, `master` and `propagate_from`.
 pub fn Tree.at_risk<R: Record + Copy>(self, folder: [u8]) -> List<R> fails PathError {
   spec names = names_of(folder)
-  spec steps = walk.steps_of(@layout.mounts, names, @layout.turns.order)
+  spec steps = walk.steps_of(@hierarchy.mounts, names, @hierarchy.turns.order)
   spec given = @mounts.map(mount => record.sharing(mount))
 
   claim if fails error { is_refusal(folder, error) } else { problem_with(folder) is none }
   claim if succeeds {
-    @are_at(walk.at_risk_of(@layout.mounts, given, names, steps), result)
+    @are_at(walk.at_risk_of(@hierarchy.mounts, given, names, steps), result)
   }
 
   sharing = @mounts.map(mount => record.sharing(mount))
   checked = checked_path(folder)
-  @records(risk.find(@layout.mounts, sharing, checked, @layout.plan(checked).steps))
+  @records(risk.find(@hierarchy.mounts, sharing, checked, @hierarchy.plan(checked).steps))
 }
 
 fn Tree.records<R: Record + Copy>(self, positions: [Int]) -> List<R> {

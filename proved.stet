@@ -11,10 +11,10 @@ import ./src/line_end { without_end }
 import ./src/mount_option { MountOption }
 import ./src/octal
 import ./src/options { has_options, option_words, options_are_a_word }
-import ./src/path { names_of }
 import ./src/pieces
 import ./src/policy { is_node }
 import ./src/record
+import ./src/tree/path { names_of }
 
 part proofs/copies, proofs/line_ends, proofs/policies, proofs/refusals, proofs/trees
 

@@ -5,11 +5,11 @@ import ./cells { Cells }
 import ./column { Column }
 import ./field { Field }
 import ./line { Fault, Line, cell_of, is_at_fault, is_well_formed }
-import ./links { Entry }
 import ./octal
 import ./problem { Problem }
-import ./risk { Sharing }
 import ./rules
+import ./tree/links { Entry }
+import ./tree/risk { Sharing }
 
 pub data Binding { field: Text, column: Column }
 

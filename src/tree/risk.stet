@@ -1,6 +1,6 @@
 // Finds the mounts outside a folder that unmounting a plan's steps could propagate to.
 
-import ./layout { are_nested }
+import ./hierarchy { are_nested }
 import ./links { Mount }
 import ./path { Path, key_of, names_of }
 import ./pool { Pool, Pooled }

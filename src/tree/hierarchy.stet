@@ -11,7 +11,7 @@ import ./walk { holder_of, is_choice, may_take, next_taken, walk_from }
 
 part proofs/cycles, proofs/holders, proofs/plans
 
-pub type Layout {
+pub type Hierarchy {
   pub readonly mounts: List<Mount>,
   pub readonly turns: Turns,
   is_open: List<Bool>,
@@ -25,7 +25,7 @@ pub type Layout {
     @points.first(key) == first_among(@open_in_turn.map(at => @mounts[at].point.key[..]), key)
   }
 
-pub fn Layout.new(entries: [Entry]) -> Layout fails Flaw {
+pub fn Hierarchy.new(entries: [Entry]) -> Hierarchy fails Flaw {
   claim if succeeds {
     are_linked(entries, result.mounts) and every check in 1..=5 { passes(entries, check) }
   }
@@ -48,7 +48,7 @@ pub fn Layout.new(entries: [Entry]) -> Layout fails Flaw {
   is_open = find_open(mounts, in_turn)
   open_in_turn = in_turn.order.filter(at => is_open[at])
   points = PathMap(open_in_turn.map(at => mounts[at].point.key[..]))
-  Layout { mounts, turns: in_turn, is_open, open_in_turn, points }
+  Hierarchy { mounts, turns: in_turn, is_open, open_in_turn, points }
 }
 
 // A mount is open if the walk may take it and all of its ancestors, when nothing covers them.
@@ -73,7 +73,7 @@ fn find_open(mounts: [Mount], in_turn: Turns) -> List<Bool> {
   is_open
 }
 
-pub fn Layout.holder(self, path: Path) -> Int? {
+pub fn Hierarchy.holder(self, path: Path) -> Int? {
   claim result == holder_of(@mounts, [], path.names) and result == @earliest([], path.names)
   claim if result is some(at) { 0 <= at < @mounts.size }
 
@@ -82,7 +82,7 @@ pub fn Layout.holder(self, path: Path) -> Int? {
   @open_in_turn[try @points.find(path.key)]
 }
 
-pub fn Layout.hidden(self) -> List<Int> {
+pub fn Hierarchy.hidden(self) -> List<Int> {
   claim result == walk.hidden_of(@mounts)
 
   @positions().filter(at => @holder(@mounts[at].point) != at)
@@ -90,7 +90,7 @@ pub fn Layout.hidden(self) -> List<Int> {
 
 pub data Plan { steps: List<Int>, left: List<Int> }
 
-pub fn Layout.plan(self, folder: Path) -> Plan {
+pub fn Hierarchy.plan(self, folder: Path) -> Plan {
   claim result.steps == walk.steps_of(@mounts, folder.names, @turns.order)
   claim result.left == walk.left_of(@mounts, folder.names, result.steps)
   claim walk.are_safe(@mounts, folder.names, result.steps)
@@ -109,13 +109,13 @@ pub fn Layout.plan(self, folder: Path) -> Plan {
   }
 }
 
-fn Layout.can_go(self, at: Int, end: Int) -> Bool {
+fn Hierarchy.can_go(self, at: Int, end: Int) -> Bool {
   proved require 0 <= at < @mounts.size
 
   @is_open[at] and @turns.turn_of[at] < end and @mounts[at].point.depth > 0
 }
 
-fn Layout.positions(self) -> List<Int> {
+fn Hierarchy.positions(self) -> List<Int> {
   claim result == range_list(0, @mounts.size)
 
   List.filled_by(@mounts.size, at => at)

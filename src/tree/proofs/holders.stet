@@ -1,6 +1,6 @@
 // The walk ends at the mount with the earliest turn, among the open ones on the path or above it.
 
-part of layout
+part of hierarchy
 
 pub spec fn are_nested(mounts: [Mount]) -> Bool {
   every mount in mounts {
@@ -36,11 +36,11 @@ spec fn first_over(
   order[try order.find_where(at => is_over(mounts, is_open, gone, path, at))]
 }
 
-spec fn Layout.is_over(self, gone: [Int], path: [[u8]], at: Int) -> Bool {
+spec fn Hierarchy.is_over(self, gone: [Int], path: [[u8]], at: Int) -> Bool {
   is_over(@mounts, @is_open, gone, path, at)
 }
 
-spec fn Layout.earliest(self, gone: [Int], path: [[u8]]) -> Int? {
+spec fn Hierarchy.earliest(self, gone: [Int], path: [[u8]]) -> Int? {
   claim if result is some(at) { @is_over(gone, path, at) }
   claim every other in 0..@mounts.size {
     if @is_over(gone, path, other) {
@@ -52,7 +52,7 @@ spec fn Layout.earliest(self, gone: [Int], path: [[u8]]) -> Int? {
 }
 
 // This is true of the steps before any turn. Their going makes no new top, and no only one.
-spec fn Layout.may_be_gone(self, gone: [Int]) -> Bool {
+spec fn Hierarchy.may_be_gone(self, gone: [Int]) -> Bool {
   every at in 0..@mounts.size {
     (if gone.has(at) {
       @mounts[at].point.depth > 0 and @turns.turn_of[at] < @mounts.size - 1
@@ -60,33 +60,31 @@ spec fn Layout.may_be_gone(self, gone: [Int]) -> Bool {
   }
 }
 
-proof fn only_top_is_unchanged(layout: Layout, gone: [Int]) {
-  require layout.may_be_gone(gone)
-  claim every at in 0..layout.mounts.size {
-    may_take(layout.mounts, gone, at) == may_take(layout.mounts, [], at)
+proof fn only_top_is_unchanged(tree: Hierarchy, gone: [Int]) {
+  require tree.may_be_gone(gone)
+  claim every at in 0..tree.mounts.size {
+    may_take(tree.mounts, gone, at) == may_take(tree.mounts, [], at)
   }
 
-  if layout.turns.order.last() is some(last) {
-    prove layout.mounts[last].parent is none and not gone.has(last)
+  if tree.turns.order.last() is some(last) {
+    prove tree.mounts[last].parent is none and not gone.has(last)
   }
 }
 
-proof fn walk_ends_at_earliest(layout: Layout, gone: [Int], path: [[u8]]) {
-  require layout.may_be_gone(gone)
-  claim holder_of(layout.mounts, gone, path) == layout.earliest(gone, path)
+proof fn walk_ends_at_earliest(tree: Hierarchy, gone: [Int], path: [[u8]]) {
+  require tree.may_be_gone(gone)
+  claim holder_of(tree.mounts, gone, path) == tree.earliest(gone, path)
 
-  found = layout.earliest(gone, path)
+  found = tree.earliest(gone, path)
 
   // The walk goes no further, since a child that it could take would have an earlier turn.
-  prove next_taken(layout.mounts, gone, path, found) is none by {
-    only_top_is_unchanged(layout, gone)
-  }
+  prove next_taken(tree.mounts, gone, path, found) is none by { only_top_is_unchanged(tree, gone) }
 
-  if found is some(holder) { walk_passes(layout, gone, path, holder, holder) }
+  if found is some(holder) { walk_passes(tree, gone, path, holder, holder) }
 }
 
 // `at` is the holder or one of its ancestors, so the turns between theirs are its descendants'.
-spec fn Layout.is_above(self, at: Int, holder: Int) -> Bool {
+spec fn Hierarchy.is_above(self, at: Int, holder: Int) -> Bool {
   turn_of = @turns.turn_of
   turn_of[holder] <= turn_of[at] and every other in 0..@mounts.size {
     if turn_of[holder] <= turn_of[other] < turn_of[at] {
@@ -96,51 +94,51 @@ spec fn Layout.is_above(self, at: Int, holder: Int) -> Bool {
 }
 
 // If the walk from `at` ends at the holder, so does the walk from its parent, and so on up.
-proof fn walk_passes(layout: Layout, gone: [Int], path: [[u8]], holder: Int, at: Int) {
-  require layout.may_be_gone(gone), layout.earliest(gone, path) == holder
-  require layout.is_over(gone, path, at), layout.is_above(at, holder)
-  require every steps in layout.turns.turn_of[at]..=layout.mounts.size {
-    walk_from(layout.mounts, gone, path, at, steps) == holder
+proof fn walk_passes(tree: Hierarchy, gone: [Int], path: [[u8]], holder: Int, at: Int) {
+  require tree.may_be_gone(gone), tree.earliest(gone, path) == holder
+  require tree.is_over(gone, path, at), tree.is_above(at, holder)
+  require every steps in tree.turns.turn_of[at]..=tree.mounts.size {
+    walk_from(tree.mounts, gone, path, at, steps) == holder
   }
 
-  decreases layout.mounts.size - layout.turns.turn_of[at]
-  claim holder_of(layout.mounts, gone, path) == holder
+  decreases tree.mounts.size - tree.turns.turn_of[at]
+  claim holder_of(tree.mounts, gone, path) == holder
 
-  is_best_choice(layout, gone, path, holder, at)
-  if layout.mounts[at].parent is some(parent) { walk_passes(layout, gone, path, holder, parent) }
+  is_best_choice(tree, gone, path, holder, at)
+  if tree.mounts[at].parent is some(parent) { walk_passes(tree, gone, path, holder, parent) }
 }
 
 // A sibling that the walk preferred would have had its turn before the holder.
-proof fn is_best_choice(layout: Layout, gone: [Int], path: [[u8]], holder: Int, at: Int) {
-  require layout.may_be_gone(gone), layout.earliest(gone, path) == holder
-  require layout.is_over(gone, path, at), layout.is_above(at, holder)
+proof fn is_best_choice(tree: Hierarchy, gone: [Int], path: [[u8]], holder: Int, at: Int) {
+  require tree.may_be_gone(gone), tree.earliest(gone, path) == holder
+  require tree.is_over(gone, path, at), tree.is_above(at, holder)
 
-  spec parent = layout.mounts[at].parent
+  spec parent = tree.mounts[at].parent
 
-  claim walk.is_best(layout.mounts, gone, path, parent, at)
+  claim walk.is_best(tree.mounts, gone, path, parent, at)
 
-  only_top_is_unchanged(layout, gone)
+  only_top_is_unchanged(tree, gone)
 }
 
-proof fn keys_find_earliest(layout: Layout, path: Path) {
-  claim if layout.points.first(path.key) is some(found) {
-    0 <= found < layout.open_in_turn.size
-      and layout.earliest([], path.names) == layout.open_in_turn[found]
+proof fn keys_find_earliest(tree: Hierarchy, path: Path) {
+  claim if tree.points.first(path.key) is some(found) {
+    0 <= found < tree.open_in_turn.size
+      and tree.earliest([], path.names) == tree.open_in_turn[found]
   } else {
-    layout.earliest([], path.names) is none
+    tree.earliest([], path.names) is none
   }
 
-  prove every at in 0..layout.mounts.size {
-    layout.mounts[at].point.key.is_prefix_of(path.key)
-      == layout.mounts[at].point.names.is_prefix_of(path.names)
+  prove every at in 0..tree.mounts.size {
+    tree.mounts[at].point.key.is_prefix_of(path.key)
+      == tree.mounts[at].point.names.is_prefix_of(path.names)
   } by {
-    keys_begin_alike(layout.mounts[at].point, path)
+    keys_begin_alike(tree.mounts[at].point, path)
   }
 
-  prove layout.points.first(path.key)
-    == layout.open_in_turn.find_where(at => layout.mounts[at].point.names.is_prefix_of(path.names))
+  prove tree.points.first(path.key)
+    == tree.open_in_turn.find_where(at => tree.mounts[at].point.names.is_prefix_of(path.names))
 
-  finds_among_open(layout.mounts, layout.is_open, layout.turns.order, path)
+  finds_among_open(tree.mounts, tree.is_open, tree.turns.order, path)
 }
 
 proof fn finds_among_open(mounts: [Mount], is_open: [Bool], order: [Int], path: Path) {

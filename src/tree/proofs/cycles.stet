@@ -1,6 +1,6 @@
 // The mounts that get no turn are just those whose parents never lead to a top.
 
-part of layout
+part of hierarchy
 
 proof fn finds_cycles(entries: [Entry], mounts: [Mount], turn_of: [Int]) {
   require are_linked(entries, mounts), reaches_down(mounts, turn_of), mounts.size <= Int.max_value()

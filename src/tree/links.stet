@@ -1,6 +1,6 @@
 // Finds each mount's parent. A mount is known by its position in the caller's list.
 
-import ./column { Column }
+import ../column { Column }
 import ./path { Path, PathProblem }
 
 // What a tree needs of a record. Two ids have the same bytes just if they're the same number.
