@@ -12,6 +12,7 @@ import ./src/line_end { without_end }
 import ./src/pieces
 import ./src/problem
 import ./src/record
+import ./src/tree/from_record
 import ./src/tree/hierarchy { Hierarchy }
 import ./src/tree/links
 import ./src/tree/path { names_of, problem_with }
@@ -141,7 +142,7 @@ pub type Tree<R: Record> { mounts: List<R>, hierarchy: Hierarchy }
 // The record needs fields for `mount_id`, `parent_id` and `mount_point`. A list that isn't a tree
 // is refused, since a table that changed while it was read would give a dangerous plan.
 pub fn make_tree<R: Record>(take mounts: List<R>) -> Tree<R> fails TreeError {
-  spec entries = (old mounts).map(mount => record.entry(mount))
+  spec entries = (old mounts).map(mount => from_record.entry(mount))
 
   claim if succeeds {
     identical(result.mounts, old mounts)
@@ -154,7 +155,7 @@ pub fn make_tree<R: Record>(take mounts: List<R>) -> Tree<R> fails TreeError {
       and error.field == record.field_name<R>(links.column_of(error.problem))
   }
 
-  hierarchy = Hierarchy(mounts.map(mount => record.entry(mount))) catch flaw {
+  hierarchy = Hierarchy(mounts.map(mount => from_record.entry(mount))) catch flaw {
     field = record.field_name<R>(links.column_of(flaw.problem))
     fail TreeError { line_number: flaw.at + 1, field, problem: flaw.problem }
   }
@@ -208,14 +209,14 @@ pub fn Tree.unmount_plan<R: Record + Copy>(self, folder: [u8]) -> Plan<R> fails 
 pub fn Tree.at_risk<R: Record + Copy>(self, folder: [u8]) -> List<R> fails PathError {
   spec names = names_of(folder)
   spec steps = walk.steps_of(@hierarchy.mounts, names, @hierarchy.turns.order)
-  spec given = @mounts.map(mount => record.sharing(mount))
+  spec given = @mounts.map(mount => from_record.sharing(mount))
 
   claim if fails error { is_refusal(folder, error) } else { problem_with(folder) is none }
   claim if succeeds {
     @are_at(walk.at_risk_of(@hierarchy.mounts, given, names, steps), result)
   }
 
-  sharing = @mounts.map(mount => record.sharing(mount))
+  sharing = @mounts.map(mount => from_record.sharing(mount))
   checked = checked_path(folder)
   @records(risk.find(@hierarchy.mounts, sharing, checked, @hierarchy.plan(checked).steps))
 }

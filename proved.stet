@@ -14,6 +14,7 @@ import ./src/options { has_options, option_words, options_are_a_word }
 import ./src/pieces
 import ./src/policy { is_node }
 import ./src/record
+import ./src/tree/from_record
 import ./src/tree/path { names_of }
 
 part proofs/copies, proofs/line_ends, proofs/policies, proofs/refusals, proofs/trees

@@ -7,7 +7,7 @@ Linked is Record { id as :mount_id, up as :parent_id, target as :mount_point }
 
 // Ids are compared as numbers, whatever their types, and a mount point is just the field's bytes.
 pub proof fn wholes_are_linked_by_value(one: Whole, other: Whole) {
-  claim if record.entry(one) returns mine and record.entry(other) returns theirs {
+  claim if from_record.entry(one) returns mine and from_record.entry(other) returns theirs {
     (mine.id == theirs.id) == (one.mount_id == other.mount_id)
       and (mine.parent_id == theirs.id) == (i128(one.parent_id) == other.mount_id)
       and (mine.parent_id == theirs.parent_id) == (one.parent_id == other.parent_id)
@@ -16,7 +16,7 @@ pub proof fn wholes_are_linked_by_value(one: Whole, other: Whole) {
 }
 
 pub proof fn renamed_are_linked_by_value(one: Linked, other: Linked) {
-  claim if record.entry(one) returns mine and record.entry(other) returns theirs {
+  claim if from_record.entry(one) returns mine and from_record.entry(other) returns theirs {
     (mine.id == theirs.id) == (one.id == other.id)
       and (mine.parent_id == theirs.id) == (i128(one.up) == other.id)
       and (mine.parent_id == theirs.parent_id) == (one.up == other.up)
@@ -45,7 +45,7 @@ spec fn is_group(tag: [u8]?, number: Int?, shared: [u8]?, shared_number: Int?) -
 
 // Groups are compared as numbers, whatever their types, and a root is just the field's bytes.
 pub proof fn wholes_share_by_value(one: Whole, other: Whole) {
-  claim if record.sharing(one) returns mine and record.sharing(other) returns theirs {
+  claim if from_record.sharing(one) returns mine and from_record.sharing(other) returns theirs {
     mine.root == one.root
       and is_group(mine.shared, one.shared, theirs.shared, other.shared)
       and is_group(mine.master, one.master, theirs.shared, other.shared)
@@ -54,7 +54,7 @@ pub proof fn wholes_share_by_value(one: Whole, other: Whole) {
 }
 
 pub proof fn renamed_share_by_value(one: Propagated, other: Propagated) {
-  claim if record.sharing(one) returns mine and record.sharing(other) returns theirs {
+  claim if from_record.sharing(one) returns mine and from_record.sharing(other) returns theirs {
     mine.root == one.top.bytes
       and is_group(mine.shared, one.peers, theirs.shared, other.peers)
       and is_group(mine.master, one.leader, theirs.shared, other.peers)
@@ -82,13 +82,15 @@ pub fn raises_no_false_alarm(mounts: [Whole], folder: [u8]) -> List<Whole> {
   }
 
   prove every mount in mounts {
-    if record.entry(mount) returns entry { entry.mount_point == mount.mount_point.bytes }
+    if from_record.entry(mount) returns entry { entry.mount_point == mount.mount_point.bytes }
   } by {
     wholes_are_linked_by_value(mount, mount)
   }
 
   prove every mount in mounts {
-    if record.sharing(mount) returns sharing { (sharing.shared is none) == (mount.shared is none) }
+    if from_record.sharing(mount) returns sharing {
+      (sharing.shared is none) == (mount.shared is none)
+    }
   } by {
     wholes_share_by_value(mount, mount)
   }

@@ -5,11 +5,8 @@ import ./cells { Cells }
 import ./column { Column }
 import ./field { Field }
 import ./line { Fault, Line, cell_of, is_at_fault, is_well_formed }
-import ./octal
 import ./problem { Problem }
 import ./rules
-import ./tree/links { Entry }
-import ./tree/risk { Sharing }
 
 pub data Binding { field: Text, column: Column }
 
@@ -25,6 +22,8 @@ pub trait Record: Owned reads, builds {
 
   internal to_cells(self) -> Cells
     claim result == @cells() and cells.are_words(result) and cells.end_plainly(result)
+
+  internal column_cell(self, column: Column) -> List<u8>?
 
   // A field holds this column, and its type refuses this cell with this problem.
   internal spec refuses(column: Column, cell: [u8]?, problem: Problem) -> Bool
@@ -98,6 +97,14 @@ pub every record of Field is Record {
 
     written
   }
+
+  fn column_cell(self, column: Column) -> List<u8>? {
+    for part in Self {
+      if Self.bindings[part.index].column == column { return self[part].to_cell() }
+    }
+
+    none
+  }
 }
 
 // `bound` has the fields that come before this one.
@@ -151,51 +158,14 @@ pub fn write<R: Record>(record: R) -> List<u8> {
   cells.join(record.to_cells())
 }
 
+// Returns none for a tag that the record lacks, or if no field holds the column.
+pub fn write_cell<R: Record>(record: R, column: Column) -> List<u8>? { record.column_cell(column) }
+
+pub fn has_field<R: Record>(column: Column) -> Bool {
+  R.bindings.any(binding => binding.column == column)
+}
+
 // Returns the column's own name if no field holds it.
 pub fn field_name<R: Record>(column: Column) -> Text {
   R.bindings.first_where(binding => binding.column == column)?.field else column.name
-}
-
-// Each is worked out as the caller's program is built, and only if that makes the call which needs
-// it.
-const tree_columns<R: Record>: [Column; 3] =
-  needed_by("A tree", [:mount_id, :parent_id, :mount_point], R.bindings)
-
-const risk_columns<R: Record>: [Column; 4] =
-  needed_by("`at_risk`", [:root, :shared, :master, :propagate_from], R.bindings)
-
-fn needed_by<n>(user: Str, needed: [Column; n], bound: [Binding]) -> [Column; n] fails Refused {
-  for column in needed {
-    if not bound.any(binding => binding.column == column) {
-      fail Refused { message: "{user} needs a field for the column `{column.name}`." }
-    }
-  }
-
-  needed
-}
-
-// A cell spells a number in just one way, whatever its type, so ids can be compared by their cells.
-pub fn entry<R: Record>(record: R) -> Entry {
-  [id, parent_id, point] = tree_columns<R>
-  written = record.to_cells()
-  Entry {
-    id: cell_in(written, id),
-    parent_id: cell_in(written, parent_id),
-    mount_point: octal.unescape(cell_in(written, point)),
-  }
-}
-
-pub fn sharing<R: Record>(record: R) -> Sharing {
-  [root, shared, master, propagate_from] = risk_columns<R>
-  written = record.to_cells()
-  Sharing {
-    root: octal.unescape(cell_in(written, root)),
-    shared: written[Int(shared)],
-    master: written[Int(master)],
-    propagate_from: written[Int(propagate_from)],
-  }
-}
-
-fn cell_in(written: Cells, column: Column) -> List<u8> {
-  written[Int(column)] else panic("only a tag's field can have no cell")
 }

@@ -3,7 +3,8 @@
 // Walking down takes a step for each mount in a stack, so no call here walks. The walk always ends
 // at the mount with the earliest turn, among the open ones on the path or above it.
 
-import ./links { Entry, Flaw, Mount, are_linked, fails_check, is_first_flaw, leads_to_top, passes }
+import ./links { Flaw, are_linked, fails_check, is_first_flaw, leads_to_top, passes }
+import ./mount { Entry, Mount, are_nested }
 import ./path { Path, keys_begin_alike }
 import ./path_map { PathMap, first_among }
 import ./turns { Turns, is_in_turn, is_preferred, no_turn, parents_turn, reaches_down }

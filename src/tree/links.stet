@@ -1,13 +1,8 @@
-// Finds each mount's parent. A mount is known by its position in the caller's list.
+// Finds each mount's parent.
 
 import ../column { Column }
+import ./mount { Entry, Mount, has_parents }
 import ./path { Path, PathProblem }
-
-// What a tree needs of a record. Two ids have the same bytes just if they're the same number.
-pub data Entry { id: List<u8>, parent_id: List<u8>, mount_point: List<u8> }
-
-// A top has no parent.
-pub data Mount { parent: Int?, point: Path }
 
 // Why a list isn't a tree, in the order that these are checked.
 pub type TreeProblem =
@@ -49,12 +44,6 @@ pub spec fn are_linked(entries: [Entry], mounts: [Mount]) -> Bool {
   mounts.size == entries.size and every at, mount in mounts {
     mount.parent == parent_of(entries, at)
       and mount.point.names == path.names_of(entries[at].mount_point)
-  }
-}
-
-pub spec fn has_parents(mounts: [Mount]) -> Bool {
-  every mount in mounts {
-    if mount.parent is some(parent) { 0 <= parent < mounts.size }
   }
 }
 

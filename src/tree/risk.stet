@@ -1,16 +1,11 @@
 // Finds the mounts outside a folder that unmounting a plan's steps could propagate to.
 
-import ./hierarchy { are_nested }
-import ./links { Mount }
+import ./mount { Mount, Sharing, are_nested }
 import ./path { Path, key_of, names_of }
 import ./pool { Pool, Pooled }
 import ./walk { place_of }
 
 part proofs/risk
-
-// What that needs of a record, besides an Entry. Two groups have the same bytes just if they're the
-// same number.
-pub data Sharing { root: List<u8>, shared: List<u8>?, master: List<u8>?, propagate_from: List<u8>? }
 
 // For each group, the places of the steps whose parents have it as their `shared`.
 type Reach = Map<List<u8>, Set<Pooled>>

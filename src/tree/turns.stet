@@ -1,7 +1,7 @@
 // Puts mounts in the order that they take turns: each comes just after its descendants, and
 // siblings go in the order that the walk prefers.
 
-import ./links { Mount, has_parents }
+import ./mount { Mount, has_parents }
 
 part proofs/turns
 

@@ -1,9 +1,8 @@
 // The rules for a tree's answers, as README.md words them. They're only for claims, which say that
 // the code gives the same answers. `gone` has the mounts that have been unmounted.
 
-import ./links { Mount }
+import ./mount { Mount, Sharing }
 import ./path { names_of }
-import ./risk { Sharing }
 import ./turns { is_preferred }
 
 // A mount on `/` is never taken unless it's the only top.

@@ -2,14 +2,6 @@
 
 part of hierarchy
 
-pub spec fn are_nested(mounts: [Mount]) -> Bool {
-  every mount in mounts {
-    if mount.parent is some(parent) {
-      mounts.get(parent) is some(above) and above.point.names.is_prefix_of(mount.point.names)
-    }
-  }
-}
-
 spec fn opens(mounts: [Mount], is_open: [Bool], at: Int) -> Bool {
   may_take(mounts, [], at) and if mounts[at].parent is some(parent) { is_open.get(parent) == true }
 }
