@@ -17,7 +17,9 @@ import ./src/tree/hierarchy { Hierarchy }
 import ./src/tree/links
 import ./src/tree/path { names_of, problem_with }
 import ./src/tree/risk
-import ./src/tree/walk
+import ./src/tree/specs/plans
+import ./src/tree/specs/risks
+import ./src/tree/specs/walk
 
 // Any `data` record is one. A line such as `Mount is Record { target as :mount_point }` gives a
 // field a name of its own.
@@ -189,15 +191,15 @@ pub data Plan<R: Record> {
 
 pub fn Tree.unmount_plan<R: Record + Copy>(self, folder: [u8]) -> Plan<R> fails PathError {
   spec names = names_of(folder)
-  spec steps = walk.steps_of(@hierarchy.mounts, names, @hierarchy.turns.order)
+  spec steps = plans.steps_of(@hierarchy.mounts, names, @hierarchy.turns.order)
 
   claim if fails error { is_refusal(folder, error) } else { problem_with(folder) is none }
   claim if succeeds {
-    @are_at(steps, result.steps) and walk.are_safe(@hierarchy.mounts, names, steps)
+    @are_at(steps, result.steps) and plans.are_safe(@hierarchy.mounts, names, steps)
   }
 
   claim if succeeds {
-    @are_at(walk.left_of(@hierarchy.mounts, names, steps), result.left)
+    @are_at(plans.left_of(@hierarchy.mounts, names, steps), result.left)
   }
 
   plan = @hierarchy.plan(checked_path(folder))
@@ -208,12 +210,12 @@ pub fn Tree.unmount_plan<R: Record + Copy>(self, folder: [u8]) -> Plan<R> fails 
 // record needs fields for `root`, `shared`, `master` and `propagate_from`.
 pub fn Tree.at_risk<R: Record + Copy>(self, folder: [u8]) -> List<R> fails PathError {
   spec names = names_of(folder)
-  spec steps = walk.steps_of(@hierarchy.mounts, names, @hierarchy.turns.order)
+  spec steps = plans.steps_of(@hierarchy.mounts, names, @hierarchy.turns.order)
   spec given = @mounts.map(mount => from_record.sharing(mount))
 
   claim if fails error { is_refusal(folder, error) } else { problem_with(folder) is none }
   claim if succeeds {
-    @are_at(walk.at_risk_of(@hierarchy.mounts, given, names, steps), result)
+    @are_at(risks.at_risk_of(@hierarchy.mounts, given, names, steps), result)
   }
 
   sharing = @mounts.map(mount => from_record.sharing(mount))

@@ -7,8 +7,9 @@ import ./links { Flaw, are_linked, fails_check, is_first_flaw, leads_to_top, pas
 import ./mount { Entry, Mount, are_nested }
 import ./path { Path, keys_begin_alike }
 import ./path_map { PathMap, first_among }
-import ./turns { Turns, is_in_turn, is_preferred, no_turn, parents_turn, reaches_down }
-import ./walk { holder_of, is_choice, may_take, next_taken, walk_from }
+import ./specs/plans { is_in_turn, parents_turn }
+import ./specs/walk { holder_of, is_choice, may_take, next_taken, walk_from }
+import ./turns { Turns, no_turn, reaches_down }
 
 part proofs/cycles, proofs/holders, proofs/plans
 
@@ -92,9 +93,9 @@ pub fn Hierarchy.hidden(self) -> List<Int> {
 pub data Plan { steps: List<Int>, left: List<Int> }
 
 pub fn Hierarchy.plan(self, folder: Path) -> Plan {
-  claim result.steps == walk.steps_of(@mounts, folder.names, @turns.order)
-  claim result.left == walk.left_of(@mounts, folder.names, result.steps)
-  claim walk.are_safe(@mounts, folder.names, result.steps)
+  claim result.steps == plans.steps_of(@mounts, folder.names, @turns.order)
+  claim result.left == plans.left_of(@mounts, folder.names, result.steps)
+  claim plans.are_safe(@mounts, folder.names, result.steps)
 
   // What holds the folder above is never unmounted, so it goes on covering every later turn.
   base = if folder.above() is some(above) { @holder(above) } else { none }

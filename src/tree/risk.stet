@@ -3,7 +3,7 @@
 import ./mount { Mount, Sharing, are_nested }
 import ./path { Path, key_of, names_of }
 import ./pool { Pool, Pooled }
-import ./walk { place_of }
+import ./specs/risks { place_of }
 
 part proofs/risk
 
@@ -13,13 +13,13 @@ type Reach = Map<List<u8>, Set<Pooled>>
 pub fn find(mounts: [Mount], sharing: [Sharing], folder: Path, steps: [Int]) -> List<Int> {
   proved require are_nested(mounts) and sharing.size == mounts.size
   proved require every step in steps { 0 <= step < mounts.size }
-  claim result == walk.at_risk_of(mounts, sharing, folder.names, steps)
+  claim result == risks.at_risk_of(mounts, sharing, folder.names, steps)
 
   places = find_places(mounts, sharing)
   reach = find_reach(mounts, sharing, places, steps)
   prove every at in 0..mounts.size {
     (mounts[at].parent is some(parent) and receives(sharing[parent], places[at], reach))
-      == any step in steps { walk.endangers(mounts, sharing, step, at) }
+      == any step in steps { risks.endangers(mounts, sharing, step, at) }
   } by {
     reaches_the_endangered(mounts, sharing, places, steps, reach, at)
   }

@@ -2,6 +2,8 @@
 // siblings go in the order that the walk prefers.
 
 import ./mount { Mount, has_parents }
+import ./specs/plans { are_in_turn, is_in_turn, parents_turn }
+import ./specs/walk { is_preferred }
 
 part proofs/turns
 
@@ -9,38 +11,6 @@ part proofs/turns
 pub data Turns { order: List<Int>, turn_of: List<Int> }
 
 pub const no_turn = -1
-
-pub spec fn is_preferred(mounts: [Mount], one: Int, other: Int) -> Bool {
-  mounts[one].point.depth < mounts[other].point.depth
-    or (mounts[one].point.depth == mounts[other].point.depth and one > other)
-}
-
-// The tops are taken to have one parent, whose turn is after all the others.
-pub spec fn parents_turn(mounts: [Mount], turn_of: [Int], at: Int) -> Int {
-  if mounts[at].parent is some(parent) { turn_of[parent] } else { mounts.size }
-}
-
-pub spec fn is_in_turn(mounts: [Mount], order: [Int], turn_of: [Int]) -> Bool {
-  all = mounts.size
-  has_parents(mounts)
-    and order.size == all
-    and turn_of.size == all
-    and (every turn in 0..all { 0 <= order[turn] < all and turn_of[order[turn]] == turn })
-    and (every at in 0..all {
-      0 <= turn_of[at] < parents_turn(mounts, turn_of, at) <= all and order[turn_of[at]] == at
-    })
-    and every one in 0..all {
-      every other in 0..all { are_in_turn(mounts, turn_of, one, other) }
-    }
-}
-
-// Siblings go by preference, and only a parent's descendants come between it and its child.
-pub spec fn are_in_turn(mounts: [Mount], turn_of: [Int], one: Int, other: Int) -> Bool {
-  last = parents_turn(mounts, turn_of, one)
-  (if mounts[one].parent == mounts[other].parent and is_preferred(mounts, one, other) {
-    turn_of[one] < turn_of[other]
-  }) and (if turn_of[one] < turn_of[other] < last { parents_turn(mounts, turn_of, other) <= last })
-}
 
 // A mount has a turn just if it's a top, or its parent has one, which is later.
 pub spec fn reaches_down(mounts: [Mount], turn_of: [Int]) -> Bool {

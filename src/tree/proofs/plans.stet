@@ -9,7 +9,7 @@ spec fn Hierarchy.end_for(self, folder: [[u8]]) -> Int {
 }
 
 spec fn Hierarchy.is_step(self, folder: [[u8]], end: Int, at: Int) -> Bool {
-  walk.is_within(@mounts, folder, at)
+  plans.is_within(@mounts, folder, at)
     and @is_open[at]
     and @turns.turn_of[at] < end
     and @mounts[at].point.depth > 0
@@ -45,8 +45,8 @@ proof fn plans_so_far(tree: Hierarchy, folder: [[u8]], end: Int, turn: Int) {
 
   spec steps = tree.steps_before(folder, end, turn)
 
-  claim steps == walk.steps_of(tree.mounts, folder, tree.turns.order[..turn])
-  claim walk.are_safe(tree.mounts, folder, steps)
+  claim steps == plans.steps_of(tree.mounts, folder, tree.turns.order[..turn])
+  claim plans.are_safe(tree.mounts, folder, steps)
 
   if turn > 0 {
     at = tree.turns.order[turn - 1]
@@ -62,14 +62,14 @@ proof fn decides_a_turn(tree: Hierarchy, folder: [[u8]], end: Int, gone: [Int], 
 
   spec point = tree.mounts[at].point.names
 
-  claim if walk.is_within(tree.mounts, folder, at) and point.size > 0 {
+  claim if plans.is_within(tree.mounts, folder, at) and point.size > 0 {
     walk.holds_own_point(tree.mounts, gone, at) == tree.is_step(folder, end, at)
   }
 
-  claim if tree.is_step(folder, end, at) { walk.is_safe(tree.mounts, folder, gone, at) }
+  claim if tree.is_step(folder, end, at) { plans.is_safe(tree.mounts, folder, gone, at) }
 
   walk_ends_at_earliest(tree, gone, point)
-  if walk.is_within(tree.mounts, folder, at) and point.size > 0 {
+  if plans.is_within(tree.mounts, folder, at) and point.size > 0 {
     if tree.is_step(folder, end, at) {
       if tree.earliest(gone, point) is some(first) {
         covers_only_if_later(tree, folder, end, at, first)

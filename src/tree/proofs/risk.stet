@@ -79,7 +79,7 @@ proof fn reaches_the_endangered(
   require every step in steps { 0 <= step < mounts.size }
   require are_places(mounts, sharing, places), is_reach(mounts, sharing, places, steps, reach)
   claim (mounts[at].parent is some(parent) and receives(sharing[parent], places[at], reach))
-    == any step in steps { walk.endangers(mounts, sharing, step, at) }
+    == any step in steps { risks.endangers(mounts, sharing, step, at) }
 
   prove every step in steps { compare_alike(mounts, sharing, places, step, at) }
 }
