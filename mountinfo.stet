@@ -12,12 +12,13 @@ import ./src/line_end { without_end }
 import ./src/pieces
 import ./src/problem
 import ./src/record
+import ./src/tree/flaw { column_of }
 import ./src/tree/from_record
 import ./src/tree/hierarchy { Hierarchy }
-import ./src/tree/links
 import ./src/tree/path { names_of, problem_with }
 import ./src/tree/risk
 import ./src/tree/specs/plans
+import ./src/tree/specs/refusals
 import ./src/tree/specs/risks
 import ./src/tree/specs/walk
 
@@ -30,7 +31,7 @@ pub type Kind = column.Kind
 pub type PathProblem = path.PathProblem
 pub type Problem = problem.Problem
 pub type Range = problem.Range
-pub type TreeProblem = links.TreeProblem
+pub type TreeProblem = flaw.TreeProblem
 
 pub data ReadError {
   line_number: Int,  // This counts from 1.
@@ -148,17 +149,17 @@ pub fn make_tree<R: Record>(take mounts: List<R>) -> Tree<R> fails TreeError {
 
   claim if succeeds {
     identical(result.mounts, old mounts)
-      and links.are_linked(entries, result.hierarchy.mounts)
-      and every check in 1..=5 { links.passes(entries, check) }
+      and refusals.are_linked(entries, result.hierarchy.mounts)
+      and refusals.is_tree(entries)
   }
 
   claim if fails error {
-    links.is_first_flaw(entries, error.line_number - 1, error.problem)
-      and error.field == record.field_name<R>(links.column_of(error.problem))
+    refusals.is_first_flaw(entries, error.line_number - 1, error.problem)
+      and error.field == record.field_name<R>(column_of(error.problem))
   }
 
   hierarchy = Hierarchy(mounts.map(mount => from_record.entry(mount))) catch flaw {
-    field = record.field_name<R>(links.column_of(flaw.problem))
+    field = record.field_name<R>(column_of(flaw.problem))
     fail TreeError { line_number: flaw.at + 1, field, problem: flaw.problem }
   }
 

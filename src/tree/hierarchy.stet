@@ -3,15 +3,17 @@
 // Walking down takes a step for each mount in a stack, so no call here walks. The walk always ends
 // at the mount with the earliest turn, among the open ones on the path or above it.
 
-import ./links { Flaw, are_linked, fails_check, is_first_flaw, leads_to_top, passes }
+import ./flaw { Flaw }
+import ./links
 import ./mount { Entry, Mount, are_nested }
 import ./path { Path, keys_begin_alike }
 import ./path_map { PathMap, first_among }
 import ./specs/plans { is_in_turn, parents_turn }
+import ./specs/refusals { are_linked, is_first_flaw, is_tree }
 import ./specs/walk { holder_of, is_choice, may_take, next_taken, walk_from }
-import ./turns { Turns, no_turn, reaches_down }
+import ./turns { Turns }
 
-part proofs/cycles, proofs/holders, proofs/plans
+part proofs/holders, proofs/plans
 
 pub type Hierarchy {
   pub readonly mounts: List<Mount>,
@@ -28,25 +30,11 @@ pub type Hierarchy {
   }
 
 pub fn Hierarchy.new(entries: [Entry]) -> Hierarchy fails Flaw {
-  claim if succeeds {
-    are_linked(entries, result.mounts) and every check in 1..=5 { passes(entries, check) }
-  }
+  claim if succeeds { are_linked(entries, result.mounts) and is_tree(entries) }
 
   claim if fails flaw { is_first_flaw(entries, flaw.at, flaw.problem) }
 
-  mounts = links.link(entries)
-  in_turn = turns.assign(mounts)
-  proof finds_cycles(entries, mounts, in_turn.turn_of)
-  if in_turn.turn_of.find(no_turn) is some(at) { fail Flaw { at, problem: :parent_cycle } }
-
-  for at, mount in mounts {
-    invariant every earlier in 0..at { not fails_check(entries, earlier, 5) }
-
-    if mount.parent is some(parent) and not mount.point.is_within(mounts[parent].point) {
-      fail Flaw { at, problem: :outside_parent }
-    }
-  }
-
+  (mounts, in_turn) = links.link(entries)
   is_open = find_open(mounts, in_turn)
   open_in_turn = in_turn.order.filter(at => is_open[at])
   points = PathMap(open_in_turn.map(at => mounts[at].point.key[..]))

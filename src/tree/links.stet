@@ -1,124 +1,36 @@
-// Finds each mount's parent.
+// Finds each mount's parent, and refuses a list that isn't a tree.
 
-import ../column { Column }
-import ./mount { Entry, Mount, has_parents }
-import ./path { Path, PathProblem }
+import ./flaw { Flaw }
+import ./mount { Entry, Mount, are_nested, has_parents }
+import ./path { Path }
+import ./specs/plans { is_in_turn }
+import ./specs/refusals { are_linked, has_problem, is_blamed, leads_to_top, none_has, parent_of }
+import ./turns { Turns, no_turn, reaches_down }
 
-// Why a list isn't a tree, in the order that these are checked.
-pub type TreeProblem =
-  | bad_path(PathProblem)
-  | repeated_id
-  | missing_parent
-  | parent_cycle
-  | outside_parent
+part proofs/cycles
 
-TreeProblem is Shown {
-  fn text(self) -> Text {
-    match self {
-      :bad_path(problem) => "{problem}"
-      :repeated_id => "is the same as an earlier line's"
-      :missing_parent => "isn't the first top's, so a line is missing"
-      :parent_cycle => "never leads to a top"
-      :outside_parent => "is outside its parent's mount point"
-    }
-  }
-}
-
-pub fn column_of(problem: TreeProblem) -> Column {
-  match problem {
-    :bad_path(_) | :outside_parent => :mount_point
-    :repeated_id => :mount_id
-    :missing_parent | :parent_cycle => :parent_id
-  }
-}
-
-pub data Flaw { at: Size, problem: TreeProblem }
-
-pub spec fn parent_of(entries: [Entry], at: Int) -> Int? {
-  entry = try entries.get(at)
-  if entry.parent_id == entry.id { return none }
-  entries.find_where(other => other.id == entry.parent_id)
-}
-
-pub spec fn are_linked(entries: [Entry], mounts: [Mount]) -> Bool {
-  mounts.size == entries.size and every at, mount in mounts {
-    mount.parent == parent_of(entries, at)
-      and mount.point.names == path.names_of(entries[at].mount_point)
-  }
-}
-
-// There are at most `steps` ancestors.
-pub spec fn leads_to_top(entries: [Entry], at: Int, steps: Int) -> Bool {
-  parent = parent_of(entries, at) else return true
-  steps > 0 and leads_to_top(entries, parent, steps - 1)
-}
-
-// Checks are numbered as in README.md.
-pub spec fn fails_check(entries: [Entry], at: Int, check: Int) -> Bool {
-  entry = entries.get(at) else return false
-  match check {
-    1 => path.problem_with(entry.mount_point) is not none
-    2 => any earlier in 0..at { entries[earlier].id == entry.id }
-    3 => parent_of(entries, at) is none and any first in 0..at {
-      is_first_top(entries, first) and entries[first].parent_id != entry.parent_id
-    }
-    4 => every steps: Int { not leads_to_top(entries, at, steps) }
-    5 => parent_of(entries, at) is some(parent)
-      and not path.names_of(entries[parent].mount_point)
-        .is_prefix_of(path.names_of(entry.mount_point))
-    else => false
-  }
-}
-
-spec fn is_first_top(entries: [Entry], at: Int) -> Bool {
-  parent_of(entries, at) is none
-    and every earlier in 0..at { parent_of(entries, earlier) is not none }
-}
-
-pub spec fn passes(entries: [Entry], check: Int) -> Bool {
-  every at in 0..entries.size { not fails_check(entries, at, check) }
-}
-
-pub spec fn check_for(problem: TreeProblem) -> Int {
-  match problem {
-    :bad_path(_) => 1
-    :repeated_id => 2
-    :missing_parent => 3
-    :parent_cycle => 4
-    :outside_parent => 5
-  }
-}
-
-// This is the first record that fails its check.
-pub spec fn is_blamed(entries: [Entry], at: Int, problem: TreeProblem) -> Bool {
-  fails_check(entries, at, check_for(problem))
-    and (every earlier in 0..at { not fails_check(entries, earlier, check_for(problem)) })
-    and if problem is :bad_path(inner) { path.problem_with(entries[at].mount_point) == inner }
-}
-
-pub spec fn is_first_flaw(entries: [Entry], at: Int, problem: TreeProblem) -> Bool {
-  is_blamed(entries, at, problem)
-    and every check in 1..check_for(problem) { passes(entries, check) }
-}
-
-// Makes the first three checks. The parents that it finds may still form a cycle.
-pub fn link(entries: [Entry]) -> List<Mount> fails Flaw {
-  claim if succeeds { are_linked(entries, result) and has_parents(result) }
+// Each of its five calls checks for one TreeProblem. The turns are returned too, since giving them
+// out is how cycles are found.
+pub fn link(entries: [Entry]) -> (List<Mount>, Turns) fails Flaw {
+  claim if succeeds { refusals.is_tree(entries) and are_linked(entries, result.0) }
   claim if succeeds {
-    passes(entries, 1) and passes(entries, 2) and passes(entries, 3)
+    are_nested(result.0) and is_in_turn(result.0, result.1.order, result.1.turn_of)
   }
 
-  claim if fails flaw { is_first_flaw(entries, flaw.at, flaw.problem) }
+  claim if fails flaw { refusals.is_first_flaw(entries, flaw.at, flaw.problem) }
 
   points = split_points(entries)
   parents = find_parents(entries)
   check_tops(entries, parents)
-  List.filled_by(entries.size, at => Mount { parent: parents[at], point: points[at] })
+  mounts = List.filled_by(entries.size, at => Mount { parent: parents[at], point: points[at] })
+  in_turn = give_turns(entries, mounts)
+  check_nesting(entries, mounts)
+  (mounts, in_turn)
 }
 
 fn split_points(entries: [Entry]) -> List<Path> fails Flaw {
   claim if succeeds {
-    passes(entries, 1)
+    (every entry in entries { path.problem_with(entry.mount_point) is none })
       and result.size == entries.size
       and every at, point in result { point.names == path.names_of(entries[at].mount_point) }
   }
@@ -144,7 +56,10 @@ spec fn are_parents(entries: [Entry], parents: [Int?]) -> Bool {
 }
 
 fn find_parents(entries: [Entry]) -> List<Int?> fails Flaw {
-  claim if succeeds { passes(entries, 2) and are_parents(entries, result) }
+  claim if succeeds {
+    none_has(entries, :repeated_id) and are_parents(entries, result)
+  }
+
   claim if fails flaw {
     flaw.problem is :repeated_id and is_blamed(entries, flaw.at, flaw.problem)
   }
@@ -167,7 +82,7 @@ fn find_parents(entries: [Entry]) -> List<Int?> fails Flaw {
 
 fn check_tops(entries: [Entry], parents: [Int?]) fails Flaw {
   proved require are_parents(entries, parents)
-  claim if succeeds { passes(entries, 3) }
+  claim if succeeds { none_has(entries, :missing_parent) }
   claim if fails flaw {
     flaw.problem is :missing_parent and is_blamed(entries, flaw.at, flaw.problem)
   }
@@ -176,6 +91,38 @@ fn check_tops(entries: [Entry], parents: [Int?]) fails Flaw {
   for at, entry in entries {
     if parents[at] is none and entry.parent_id != entries[first].parent_id {
       fail Flaw { at, problem: :missing_parent }
+    }
+  }
+}
+
+fn give_turns(entries: [Entry], mounts: [Mount]) -> Turns fails Flaw {
+  proved require are_linked(entries, mounts) and has_parents(mounts)
+  claim if succeeds {
+    none_has(entries, :parent_cycle) and is_in_turn(mounts, result.order, result.turn_of)
+  }
+
+  claim if fails flaw {
+    flaw.problem is :parent_cycle and is_blamed(entries, flaw.at, flaw.problem)
+  }
+
+  in_turn = turns.assign(mounts)
+  proof finds_cycles(entries, mounts, in_turn.turn_of)
+  if in_turn.turn_of.find(no_turn) is some(at) { fail Flaw { at, problem: :parent_cycle } }
+  in_turn
+}
+
+fn check_nesting(entries: [Entry], mounts: [Mount]) fails Flaw {
+  proved require are_linked(entries, mounts) and has_parents(mounts)
+  claim if succeeds { none_has(entries, :outside_parent) and are_nested(mounts) }
+  claim if fails flaw {
+    flaw.problem is :outside_parent and is_blamed(entries, flaw.at, flaw.problem)
+  }
+
+  for at, mount in mounts {
+    invariant every earlier in 0..at { not has_problem(entries, earlier, :outside_parent) }
+
+    if mount.parent is some(parent) and not mount.point.is_within(mounts[parent].point) {
+      fail Flaw { at, problem: :outside_parent }
     }
   }
 }

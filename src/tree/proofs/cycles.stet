@@ -1,12 +1,16 @@
 // The mounts that get no turn are just those whose parents never lead to a top.
 
-part of hierarchy
+part of links
 
 proof fn finds_cycles(entries: [Entry], mounts: [Mount], turn_of: [Int]) {
   require are_linked(entries, mounts), reaches_down(mounts, turn_of), mounts.size <= Int.max_value()
-  claim every at in 0..mounts.size { fails_check(entries, at, 4) == (turn_of[at] == no_turn) }
+  claim every at in 0..mounts.size {
+    has_problem(entries, at, :parent_cycle) == (turn_of[at] == no_turn)
+  }
 
-  prove every at in 0..mounts.size { fails_check(entries, at, 4) == (turn_of[at] == no_turn) } by {
+  prove every at in 0..mounts.size {
+    has_problem(entries, at, :parent_cycle) == (turn_of[at] == no_turn)
+  } by {
     climbs(entries, mounts, turn_of, at, mounts.size)
     prove every steps: Int {
       if turn_of[at] == no_turn { not leads_to_top(entries, at, steps) }
