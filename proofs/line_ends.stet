@@ -25,7 +25,7 @@ proof fn capture_has_the_same_lines(text: [u8], captured: [u8]) {
   require not text.has('\r'), captured == text.parts('\n').join("\r\n")
   claim have_same_lines(text, captured)
 
-  pieces.parts_have_no_other_byte(text, '\n', '\r')
+  pieces.splitting_adds_no_byte(text, '\n', '\r')
   splits_at_newlines(text.parts('\n'), [])
 }
 

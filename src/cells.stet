@@ -52,7 +52,7 @@ pub fn join(cells: Cells) -> List<u8> {
   proof if are_words(cells) {
     prove every word in words { not word.has(' ') and not word.has('\n') }
     pieces.splits_back(words, ' ')
-    pieces.adds_only_separators(words, ' ', '\n')
+    pieces.joining_adds_only_separators(words, ' ', '\n')
     prove dash_of(words.join(" ")) == words.size - 4
     prove tags_of(words.join(" ")) == tag_words(cells)
   }

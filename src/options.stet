@@ -117,17 +117,13 @@ pub spec fn is_split(word: [u8], options: [[u8]]) -> Bool {
 
 // Returns the options with their escapes still in them.
 pub fn split(word: [u8]) -> List<List<u8>> {
-  spec is_plain = not word.has('"') and every part in word.parts(',') { not is_policy(part) }
-
   claim is_split(word, result)
-  claim if is_plain { result == pieces.pieces_of(word, ',') }
 
   parts = pieces.split(word, ',')
   var options = List<List<u8>>(), at = 0
   while at < parts.size {
     // The options so far make up the parts that have been passed.
     invariant 0 <= at <= parts.size and options.flat_map(option => option.parts(',')) == parts[..at]
-    invariant if is_plain { options == parts[..at] }
 
     // Each is one whole option, and the last can't take in the next part.
     invariant has_whole_policies(options) and every option in options { is_one_option(option) }

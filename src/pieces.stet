@@ -27,16 +27,6 @@ pub fn join(take pieces: List<List<u8>>, separator: u8) -> List<u8> {
   pieces.join([separator])
 }
 
-pub proof fn reads_back(pieces: [[u8]], separator: u8) {
-  require every piece in pieces { not piece.has(separator) }
-  claim pieces_of(joined(pieces, separator), separator) == pieces
-}
-
-pub proof fn has_no_other_byte(pieces: [[u8]], separator: u8, byte: u8) {
-  require byte != separator, every piece in pieces { not piece.has(byte) }
-  claim not joined(pieces, separator).has(byte)
-}
-
 // Splitting undoes joining, if no piece has the separator in it.
 pub proof fn splits_back(pieces: [[u8]], separator: u8) {
   require pieces.size > 0, every piece in pieces { not piece.has(separator) }
@@ -46,16 +36,22 @@ pub proof fn splits_back(pieces: [[u8]], separator: u8) {
   if earlier.size > 0 { splits_back(earlier, separator) }
 }
 
-pub proof fn adds_only_separators(pieces: [[u8]], separator: u8, byte: u8) {
+pub proof fn joining_adds_only_separators(pieces: [[u8]], separator: u8, byte: u8) {
   require byte != separator, every piece in pieces { not piece.has(byte) }
   claim not pieces.join([separator]).has(byte)
 
   if pieces.size > 1 {
-    adds_only_separators(pieces[..pieces.size - 1], separator, byte)
+    joining_adds_only_separators(pieces[..pieces.size - 1], separator, byte)
   }
 }
 
-pub proof fn parts_have_no_other_byte(bytes: [u8], separator: u8, byte: u8) {
+// The same holds of `joined`, which pads an empty last piece with one more separator.
+pub proof fn padded_joining_adds_only_separators(pieces: [[u8]], separator: u8, byte: u8) {
+  require byte != separator, every piece in pieces { not piece.has(byte) }
+  claim not joined(pieces, separator).has(byte)
+}
+
+pub proof fn splitting_adds_no_byte(bytes: [u8], separator: u8, byte: u8) {
   require not bytes.has(byte)
   claim every piece in pieces_of(bytes, separator) { not piece.has(byte) }
 }

@@ -43,9 +43,9 @@ proof fn has_no_label(word: [u8], options: [[u8]]) {
   claim can_be_joined(options)
 
   if options.size > 0 {
-    pieces.parts_have_no_other_byte(word, ',', '"')
+    pieces.splitting_adds_no_byte(word, ',', '"')
     joining_keeps_parts(options)
-    pieces.adds_only_separators(parts_of(options), ',', '"')
+    pieces.joining_adds_only_separators(parts_of(options), ',', '"')
     prove every at in 0..options.size { not options[at].has('"') } by {
       joining_keeps_quote(options, at)
     }

@@ -15,10 +15,10 @@ pub proof fn options_are_a_word<T: MountOption>(items: [T]) {
   }
 
   joining_is_split(option_words(items))
-  pieces.has_no_other_byte(option_words(items), ',', ' ')
-  pieces.has_no_other_byte(option_words(items), ',', '\t')
-  pieces.has_no_other_byte(option_words(items), ',', '\n')
-  pieces.has_no_other_byte(option_words(items), ',', '\r')
+  pieces.padded_joining_adds_only_separators(option_words(items), ',', ' ')
+  pieces.padded_joining_adds_only_separators(option_words(items), ',', '\t')
+  pieces.padded_joining_adds_only_separators(option_words(items), ',', '\n')
+  pieces.padded_joining_adds_only_separators(option_words(items), ',', '\r')
 }
 
 spec fn spells_option(word: [u8], option: [u8], previous: [u8]) -> Bool {

@@ -8,6 +8,7 @@ import ./links
 import ./mount { Entry, Mount, are_nested }
 import ./path { Path, keys_begin_alike }
 import ./path_map { PathMap, first_among }
+import ./positions { positions_in }
 import ./specs/plans { is_in_turn, parents_turn }
 import ./specs/refusals { are_linked, is_first_flaw, is_tree }
 import ./specs/walk { holder_of, is_choice, may_take, next_taken, walk_from }
@@ -75,7 +76,7 @@ pub fn Hierarchy.holder(self, path: Path) -> Int? {
 pub fn Hierarchy.hidden(self) -> List<Int> {
   claim result == walk.hidden_of(@mounts)
 
-  @positions().filter(at => @holder(@mounts[at].point) != at)
+  positions_in(@mounts.size).filter(at => @holder(@mounts[at].point) != at)
 }
 
 pub data Plan { steps: List<Int>, left: List<Int> }
@@ -95,7 +96,8 @@ pub fn Hierarchy.plan(self, folder: Path) -> Plan {
   proof has_earlier_steps(self, folder.names, end, @mounts.size)
   Plan {
     steps,
-    left: @positions().filter(at => @mounts[at].point.is_within(folder) and not @can_go(at, end)),
+    left: positions_in(@mounts.size)
+      .filter(at => @mounts[at].point.is_within(folder) and not @can_go(at, end)),
   }
 }
 
@@ -103,10 +105,4 @@ fn Hierarchy.can_go(self, at: Int, end: Int) -> Bool {
   proved require 0 <= at < @mounts.size
 
   @is_open[at] and @turns.turn_of[at] < end and @mounts[at].point.depth > 0
-}
-
-fn Hierarchy.positions(self) -> List<Int> {
-  claim result == range_list(0, @mounts.size)
-
-  List.filled_by(@mounts.size, at => at)
 }

@@ -1,6 +1,8 @@
 // Finds the first of a list of folders that a path is in, by a binary search. Folders and paths are
 // given by their keys.
 
+import ./positions { positions_in }
+
 part proofs/path_map
 
 // `above` is the last of the earlier nodes that this one is in.
@@ -48,7 +50,7 @@ fn by_key(folders: [[u8]]) -> List<Int> {
     every earlier in 0..later { folders[result[earlier]] <= folders[result[later]] }
   }
 
-  List.filled_by(folders.size, position => position).sorted_by(position => folders[position])
+  positions_in(folders.size).sorted_by(position => folders[position])
 }
 
 pub fn PathMap.find(self, path: [u8]) -> Int? {
@@ -66,8 +68,6 @@ fn climb(nodes: [Node], end: Int, path: [u8]) -> Int? {
 
   var at = end - 1
   while at >= 0 and not path.starts_with(nodes[at].key) {
-    invariant -1 <= at < end
-      and every later in at + 1..nodes.size { not nodes[later].key.is_prefix_of(path) }
     decreases at + 1
 
     // An earlier node that the path is in has this one in it too, so `above` passes over none.

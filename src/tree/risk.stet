@@ -3,6 +3,7 @@
 import ./mount { Mount, Sharing, are_nested }
 import ./path { Path, key_of, names_of }
 import ./pool { Pool, Pooled }
+import ./positions { positions_in }
 import ./specs/risks { place_of }
 
 part proofs/risk
@@ -24,9 +25,7 @@ pub fn find(mounts: [Mount], sharing: [Sharing], folder: Path, steps: [Int]) -> 
     reaches_the_endangered(mounts, sharing, places, steps, reach, at)
   }
 
-  all = List.filled_by(mounts.size, at => at)
-  prove all == range_list(0, mounts.size)
-  all.filter(at => {
+  positions_in(mounts.size).filter(at => {
     not mounts[at].point.is_within(folder)
       and mounts[at].parent is some(parent)
       and receives(sharing[parent], places[at], reach)

@@ -2,6 +2,7 @@
 // siblings go in the order that the walk prefers.
 
 import ./mount { Mount, has_parents }
+import ./positions { positions_in }
 import ./specs/plans { are_in_turn, is_in_turn, parents_turn }
 import ./specs/walk { is_preferred }
 
@@ -74,6 +75,5 @@ fn families(mounts: [Mount]) -> (List<Int>, List<List<Int>>) {
 fn by_preference(mounts: [Mount]) -> List<Int> {
   claim is_by_preference(mounts, result) and every at in 0..mounts.size { result.has(at) }
 
-  all = List.filled_by(mounts.size, at => at)
-  all.sorted_by(at => (mounts[at].point.depth, -at))
+  positions_in(mounts.size).sorted_by(at => (mounts[at].point.depth, -at))
 }
