@@ -1,33 +1,7 @@
 // A table that's captured through a terminal has CR LF line ends.
 
 import mountinfo { ReadError, read_line, read_table, write_line, write_table }
-
-data Texts {
-  mount_id: Int,
-  parent_id: Int,
-  major: Int,
-  minor: Int,
-  root: Text,
-  mount_point: Text,
-  options: List<Text>,
-  fs_type: Text,
-  source: Text,
-  super_options: List<Text>,
-}
-
-data Bytes { super_options: List<List<u8>> }
-
-const front = "36 35 0:40 / /s rw - tmpfs tmpfs "
-
-// It has to get the same options as a line and as a table, as text and as bytes.
-fn options_in(rest: Str) -> List<Text> {
-  line = front + rest
-  texts = read_line<Texts>(line)
-  bytes = Bytes { super_options: texts.super_options.map(option => copy option.bytes) }
-  expect read_table<Texts>(line) == [texts]
-  expect read_line<Bytes>(line) == bytes and read_table<Bytes>(line) == [bytes]
-  texts.super_options
-}
+import ./option_columns { Texts, front, options_in }
 
 test "a carriage return at the end of a line isn't part of its last option" {
   end = each("\r\n", "\r")

@@ -1,10 +1,5 @@
-import mountinfo { ReadError, read_line, write_line }
-
-data Mount { options: List<Text>, super_options: List<Text> }
-
-fn options_in(column: Str) -> List<Text> {
-  read_line<Mount>("1 2 0:3 / / rw - a b {column}").super_options
-}
+import mountinfo { ReadError, Record, read_line, write_line }
+import ./option_columns { Bytes, Texts, as_bytes, column_of, options_in }
 
 expect options_in("rw,size=4k") == ["rw", "size=4k"]
 expect options_in("").is_empty()
@@ -51,15 +46,77 @@ test "whole labels stay whole among broken ones" (samples: List<Sample>) {
   expect options_in(expected.join(",")) == expected
 }
 
+test "one comma at the end of a column begins no option" {
+  cases: List<(Text, List<Text>, Text)> = [
+    (
+      `context="a,b",mpol=bind:0,2,`,
+      [`context="a,b"`, "mpol=bind:0,2"],
+      `context=\042a\054b\042,mpol=bind:0,2`,
+    ),
+    ("a,", ["a"], "a"),
+    ("a,,", ["a", ""], "a,,"),
+  ]
+  (column, options, copied) = each(cases)
+  expect options_in(column) == options and column_of(options) == copied
+}
+
+// Unlike Texts and Bytes, this leaves out the other columns.
+data Lists<Item> { options: List<Item>, super_options: List<Item> }
+
+test "the rest of the line, and the record's other fields, make no difference" {
+  start = each(
+    "1 2 0:3 / / rw - a b ",
+    "36 35 0:40 / /s rw - tmpfs tmpfs ",
+    "41 1 0:50 / /m rw - overlay overlay ",
+    "41 0 0:0 none none none - none none ",
+    "0 0 0:0 none none none - none none ",
+  )
+  column = `rw,lowerdir=/a\054ro,mpol=bind:0,2`
+  line = start + column
+  expect read_line<Lists<Text>>(line).super_options == options_in(column)
+  expect read_line<Lists<List<u8>>>(line).super_options == as_bytes(options_in(column))
+  expect write_line(read_line<Texts>(line)) == line.bytes
+  expect write_line(read_line<Bytes>(line)) == line.bytes
+}
+
+fn reads_back<R: Record + Equal>(mount: R) -> Bool { read_line<R>(write_line(mount)) == mount }
+
+fn bytes_of(texts: Lists<Text>) -> Lists<List<u8>> {
+  Lists { options: as_bytes(texts.options), super_options: as_bytes(texts.super_options) }
+}
+
+// Text has to be written as its bytes are, and both have to read back.
+fn written(options: [Text], super_options: [Text]) -> Text {
+  texts = Lists<Text> { options, super_options }
+  bytes = bytes_of(texts)
+  expect write_line(texts) == write_line(bytes) and reads_back(texts) and reads_back(bytes)
+  write_line(texts).utf8_lossy()
+}
+
 test "options are joined by commas" {
-  expect write_line(Mount { options: ["ro", "nodev"], super_options: ["a=b,c"] })
-    == `0 0 0:0 none none ro,nodev - none none a=b\054c`.bytes
+  expect written(["ro", "nodev"], ["a=b,c"]) == `0 0 0:0 none none ro,nodev - none none a=b\054c`
 }
 
-test "odd lists read back" {
-  odd: List<List<Text>> = [[], [""], ["", ""], ["a", ""], ["-"], [","], [`context="a`, `b"`]]
-  mount = Mount { options: each(odd), super_options: each(odd) }
-  expect read_line<Mount>(write_line(mount)) == mount
+test "odd lists are written so that they read back" {
+  odd: List<(List<Text>, Text)> = [
+    ([], ""),
+    ([""], ","),
+    (["", ""], ",,"),
+    (["a", ""], "a,,"),
+    (["-"], `\055`),
+    ([","], `\054`),
+    ([`a "b"`], `a\040\042b\042`),
+    ([`context="a`, `b"`], `context=\042a,b\042`),
+  ]
+  (options, column) = each(odd)
+  (super_options, super_column) = each(odd)
+  expect written(options, super_options) == "0 0 0:0 none none {column} - none none {super_column}"
 }
 
-test "any lists read back" (mount: Mount) { expect read_line<Mount>(write_line(mount)) == mount }
+test "text is written as its bytes are" (texts: Lists<Text>) {
+  expect write_line(texts) == write_line(bytes_of(texts))
+}
+
+test "any lists read back" (texts: Lists<Text>, bytes: Lists<List<u8>>) {
+  expect reads_back(texts) and reads_back(bytes)
+}

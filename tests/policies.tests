@@ -1,44 +1,18 @@
 // A memory policy, whose nodes are separated by bare commas.
 
 import mountinfo { read_line, write_line }
-
-data Mount<Option> {
-  mount_id: Int,
-  parent_id: Int,
-  major: Int,
-  minor: Int,
-  root: Text,
-  mount_point: Text,
-  options: List<Option>,
-  shared: Int?,
-  master: Int?,
-  propagate_from: Int?,
-  unbindable: Bool,
-  fs_type: Text,
-  source: Text,
-  super_options: List<Option>,
-}
-
-fn line_with(column: Str) -> Text { "36 35 0:40 / /scratch rw - tmpfs tmpfs {column}" }
-
-fn mount_with(column: Str) -> Mount<Text> { read_line<Mount<Text>>(line_with(column)) }
-
-fn options_in(column: Str) -> List<Text> { mount_with(column).super_options }
-
-fn is_written_as(options: [Text], column: Str) -> Bool {
-  write_line(Mount<Text> { ..mount_with(""), super_options: options }) == line_with(column).bytes
-}
+import ./option_columns { Bytes, Texts, as_bytes, column_of, options_in }
 
 test "a node list is one option, in either column, as text or bytes, for any filesystem" {
   column = "rw,size=1024k,mpol=bind:0,2-3,5,noswap"
   expected: List<Text> = ["rw", "size=1024k", "mpol=bind:0,2-3,5", "noswap"]
   line = "36 35 0:40 / /scratch {column} - {each("tmpfs", "ext4")} tmpfs {column}"
 
-  texts = read_line<Mount<Text>>(line)
+  texts = read_line<Texts>(line)
   expect texts.options == expected and texts.super_options == expected
 
-  bytes = read_line<Mount<List<u8>>>(line)
-  expect bytes.options == expected.map(option => copy option.bytes)
+  bytes = read_line<Bytes>(line)
+  expect bytes.options == as_bytes(expected)
   expect bytes.super_options == bytes.options
 
   expect write_line(texts) == line.bytes and write_line(bytes) == line.bytes
@@ -70,7 +44,7 @@ test "what only looks like a node list is split at every comma, and written as i
     "rw,size=4k,2",
   )
   expect options_in(column) == column.split(',').map(part => "{part}")
-  expect is_written_as(options_in(column), column)
+  expect column_of(options_in(column)) == column
 }
 
 test "a policy ends at the first part that isn't a node" {
@@ -94,20 +68,20 @@ test "a label is one option, whatever is in it or after it" {
 
 test "a node that's an option of its own isn't written into the policy before it" {
   options: List<Text> = ["mpol=bind:0", "22-3", "4"]
-  expect is_written_as(options, `mpol=bind:0,\0622-3,4`)
+  expect column_of(options) == `mpol=bind:0,\0622-3,4`
   expect options_in(`mpol=bind:0,\0622-3,4`) == options
 }
 
 test "a policy's node list is written with bare commas" {
   column = each("mpol=interleave=static:0-1,4", "mpol=bind:0,2,ro,4", "mpol=bind:0,2,mpol=bind:1,3")
-  expect is_written_as(options_in(column), column)
-  expect is_written_as(options_in(`mpol=bind:0\0542`), "mpol=bind:0,2")
-  expect is_written_as(["mpol=bind:0,2", "3"], `mpol=bind:0,2,\063`)
+  expect column_of(options_in(column)) == column
+  expect column_of(options_in(`mpol=bind:0\0542`)) == "mpol=bind:0,2"
+  expect column_of(["mpol=bind:0,2", "3"]) == `mpol=bind:0,2,\063`
 }
 
 test "what's before a policy's colon is escaped like any option" {
-  expect is_written_as(["rw", "mpol=prefer (many):0,2"], `rw,mpol=prefer\040(many):0,2`)
-  expect is_written_as([`mpol=a,ro,"b\:0,2`], `mpol=a\054ro\054\042b\134:0,2`)
+  expect column_of(["rw", "mpol=prefer (many):0,2"]) == `rw,mpol=prefer\040(many):0,2`
+  expect column_of([`mpol=a,ro,"b\:0,2`]) == `mpol=a\054ro\054\042b\134:0,2`
 }
 
 test "every comma is escaped in an option that isn't a whole policy" {
@@ -121,29 +95,11 @@ test "every comma is escaped in an option that isn't a whole policy" {
     "xmpol=bind:0,2",
     "0,2",
   )
-  expect is_written_as([option, "4"], "{option.replace(",", `\054`)},4")
+  expect column_of([option, "4"]) == "{option.replace(",", `\054`)},4"
 }
 
 test "a policy of 100,000 nodes is read, and written as it was" {
   policy = "mpol=bind:{List.filled_by(100_000, at => "{2 * at}").join(",")}"
   expect policy.ends_with(",199998") and options_in("rw,{policy}") == ["rw", policy]
-  expect write_line(mount_with("rw,{policy}")) == line_with("rw,{policy}").bytes
-}
-
-test "one comma at the end of a column begins no option, as text or bytes" {
-  cases: List<(Text, List<Text>, Text)> = [
-    (
-      `context="a,b",mpol=bind:0,2,`,
-      [`context="a,b"`, "mpol=bind:0,2"],
-      `context=\042a\054b\042,mpol=bind:0,2`,
-    ),
-    ("a,", ["a"], "a"),
-    ("a,,", ["a", ""], "a,,"),
-  ]
-  (column, options, written) = each(cases)
-  expect options_in(column) == options and is_written_as(options, written)
-
-  bytes = read_line<Mount<List<u8>>>(line_with(column))
-  expect bytes.super_options == options.map(option => copy option.bytes)
-  expect write_line(bytes) == line_with(written).bytes
+  expect column_of(["rw", policy]) == "rw,{policy}"
 }

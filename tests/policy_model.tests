@@ -1,16 +1,6 @@
 // Checks policies against a slow model of their rules, which shares no code with the package.
 
-import mountinfo { read_line, write_line }
-
-data Mount { super_options: List<Text> }
-
-const front = "0 0 0:0 none none none - none none "
-
-fn options_in(column: Str) -> List<Text> { read_line<Mount>(front + column).super_options }
-
-fn column_of(options: [Text]) -> Text {
-  write_line(Mount { super_options: options }).utf8_lossy().trim_prefix(front)
-}
+import ./option_columns { column_of, options_in }
 
 fn is_node(text: Str) -> Bool {
   runs = text.split('-').list()
