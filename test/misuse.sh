@@ -1,18 +1,24 @@
 #!/bin/sh
 # A record that can't work has to stop its caller's build, with a message that says why.
-set -eu
-
-package=$PWD
-caller=$(mktemp -d)
-trap 'rm -rf "$caller"' EXIT
-stet new "$caller" tool empty
-cd "$caller"
-stet add "$package" linux/mountinfo
+. tests/caller/setup.sh
 
 # Builds a program that declares Mount as $1, and makes the call $2.
 build() {
   printf 'import linux/mountinfo\n\n%s\n\nfn main() { _ = mountinfo.%s }\n' "$1" "$2" > src/main.stet
-  stet build --dev src/main.stet -o program > said 2>&1
+  stet build --dev src/main.stet -o program < /dev/null > said 2>&1
+}
+
+builds() {
+  build "$1" "$2" || { cat said; exit 1; }
+}
+
+# Expects the record $1 to stop the build of the call $2, with the words $3.
+stops() {
+  if build "$1" "$2" || ! grep -qF "$3" said; then
+    echo "Expected \"$3\" from $2 with: $1"
+    cat said
+    exit 1
+  fi
 }
 
 # Expects each of the four calls to be refused for the record $1, with the words $2.
@@ -20,16 +26,12 @@ refused() {
   for call in 'read_line<Mount>("")' 'read_table<Mount>("")' 'write_table<Mount>([])' \
     'write_line(List<Mount>()[0])'
   do
-    if build "$1" "$call" || ! grep -qF "$2" said; then
-      echo "Expected \"$2\" from $call with: $1"
-      cat said
-      exit 1
-    fi
+    stops "$1" "$call" "$2"
   done
 }
 
 # A good record builds, so the others fail only for what's wrong with them.
-build 'data Mount { root: Text }' 'read_line<Mount>("")' || { cat said; exit 1; }
+builds 'data Mount { root: Text }' 'read_line<Mount>("")'
 
 refused 'data Mount { target: Text }' "\`target\` isn't a column."
 refused 'data Mount { major: Text }' 'The column `major` needs an integer type.'
@@ -53,42 +55,31 @@ refused 'data Mount { root: Text, label: Text = "" }
 Mount is mountinfo.Record { skip label }' "\`label\` can't be skipped"
 
 # A tree needs three columns, though reading and writing don't.
-lacks() {
-  build "data Mount { $1 }" 'write_table(mountinfo.read_table<Mount>(""))' || { cat said; exit 1; }
-  if build "data Mount { $1 }" 'make_tree<Mount>([])' \
-    || ! grep -qF "A tree needs a field for the column \`$2\`." said
-  then
-    echo "Expected a tree to need $2, with: $1"
-    cat said
-    exit 1
-  fi
-}
+tree='make_tree<Mount>([])'
+linked='mount_id: Int, parent_id: Int, mount_point: Text'
+builds "data Mount { $linked }" "$tree"
 
-build 'data Mount { mount_id: Int, parent_id: Int, mount_point: Text }' 'make_tree<Mount>([])' \
-  || { cat said; exit 1; }
-
-lacks 'mount_id: Int, mount_point: Text' parent_id
-lacks 'parent_id: Int, mount_point: Text' mount_id
-lacks 'mount_id: Int, parent_id: Int, root: Text' mount_point
-lacks 'root: Text' mount_id
-lacks 'mount_id: Int' parent_id
+# Each row has the column that the build should name, and then the record's fields.
+while read -r column fields; do
+  builds "data Mount { $fields }" 'write_table(mountinfo.read_table<Mount>(""))'
+  stops "data Mount { $fields }" "$tree" "A tree needs a field for the column \`$column\`."
+done <<'ROWS'
+parent_id    mount_id: Int, mount_point: Text
+mount_id     parent_id: Int, mount_point: Text
+mount_point  mount_id: Int, parent_id: Int, root: Text
+mount_id     root: Text
+parent_id    mount_id: Int
+ROWS
 
 # Asking what's at risk needs four more, though a tree's other calls don't.
-linked='mount_id: Int, parent_id: Int, mount_point: Text'
-risk_lacks() {
-  if build "data Mount { $linked, $1 }" 'make_tree<Mount>([]).at_risk("/")' \
-    || ! grep -qF "\`at_risk\` needs a field for the column \`$2\`." said
-  then
-    echo "Expected at_risk to need $2, with: $1"
-    cat said
-    exit 1
-  fi
-}
+at_risk="$tree.at_risk(\"/\")"
+builds "data Mount { $linked, root: Text, shared: Int?, master: Int?, propagate_from: Int? }" "$at_risk"
 
-build "data Mount { $linked, root: Text, shared: Int?, master: Int?, propagate_from: Int? }" \
-  'make_tree<Mount>([]).at_risk("/")' || { cat said; exit 1; }
-
-risk_lacks '' root
-risk_lacks 'root: Text, master: Int?, propagate_from: Int?' shared
-risk_lacks 'root: Text, shared: Int?, propagate_from: Int?' master
-risk_lacks 'root: Text, shared: Int?, master: Int?' propagate_from
+while read -r column fields; do
+  stops "data Mount { $linked, $fields }" "$at_risk" "\`at_risk\` needs a field for the column \`$column\`."
+done <<'ROWS'
+root
+shared          root: Text, master: Int?, propagate_from: Int?
+master          root: Text, shared: Int?, propagate_from: Int?
+propagate_from  root: Text, shared: Int?, master: Int?
+ROWS
