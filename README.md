@@ -1,7 +1,99 @@
 # mountinfo
-Reads and writes the lines of Linux's `/proc/PID/mountinfo`, as a record of your own that has just
-the columns you need. It also says which mount holds a path, and how to unmount a folder. Add it with
-`stet add PATH/TO/THIS/FOLDER linux/mountinfo`.
+Linux lists a process's mounts in `/proc/PID/mountinfo`, one on each line. This Stet package reads that
+table into records of your own, which have just the columns that you need, and writes them back as lines.
+It takes care of the escaped paths and the optional tags. It's for tools that audit containers or clean up
+stale mounts, so it also says which mount holds a path, and how to unmount a folder.
+
+Most of its rules are proved, such as that a record reads back as it was written. Some things, such as its
+speed and what the kernel prints, are only tested. The last two sections say which is which.
+
+## Read the mount table
+Make a project, and add the package to it.
+
+```sh
+stet new mounts tool empty
+cd mounts
+stet add PATH/TO/THIS/FOLDER linux/mountinfo
+```
+
+Put this program in src/main.stet. It reads the whole table, and prints three columns of each mount.
+
+```stet
+import io
+import linux/mountinfo
+import system
+
+data Mount { mount_id: Int, mount_point: List<u8>, fs_type: Text }
+
+fn main() {
+  mounts = mountinfo.read_table<Mount>(io.read("/proc/self/mountinfo"))
+  for mount in mounts {
+    path = system.decode_file_name(mount.mount_point)
+    Console.line("{mount.mount_id} {mount.fs_type} {path}")
+  }
+}
+```
+
+The program needs permission to read that file, so replace the `limits` block in package.stet with this one.
+
+```limits
+limits src/main.stet
+  may read /proc/self/mountinfo
+  may run nothing
+```
+
+Now run it with `stet run`. Suppose that your table has these two lines.
+
+```mountinfo
+20 1 8:1 / / rw,relatime shared:1 - ext4 /dev/sda1 rw
+36 20 8:17 / /mnt/my\040disk rw,noatime - vfat /dev/sdb1 rw
+```
+
+Then the program prints this.
+
+```output
+20 ext4 /
+36 vfat "/mnt/my disk"
+```
+
+The package itself opens no files, so the table can come from anywhere. demo/main.stet is a longer program,
+which lists shared and stale mounts.
+
+## Fields
+Your record needs a field only for each column that you want. Name each field after its column, in any
+order. A wrong name or type stops your build.
+
+| Column | Type | Written as, if you have no field for it |
+|-|-|-|
+| `mount_id`, `parent_id`, `major`, `minor` | `Int`, `u8` to `u64`, or `i8` to `i32` | `0` |
+| `root`, `mount_point`, `fs_type`, `source` | `Text` or `List<u8>` | `none` |
+| `options`, `super_options` | `List<Text>` or `List<List<u8>>` | `none` |
+| `shared`, `master`, `propagate_from` | An optional integer, such as `Int?` | Left out |
+| `unbindable` | `Bool` | Left out |
+
+- An integer, a text or a list may have a `where`, and so may the record. A line that breaks one is refused.
+- A path needn't be UTF-8, and a `Text` field refuses one that isn't. If others can make mounts, use
+  `List<u8>`, so that one odd name can't stop you from reading the table.
+- A path that's read may hold newlines or terminal escapes, so print other people's paths with
+  `Console.line`, as the demo does.
+- An option needn't be UTF-8 either, since it can hold a folder's name. `List<Text>` refuses one that
+  isn't, and `List<List<u8>>` takes any bytes. Both are split, unescaped and written in the same way.
+- Options can't be read as one value, where a comma inside an option would look like one between two.
+  If you want one text to show, join the list.
+- To give a field a name of its own, write `Mount is mountinfo.Record { target as :mount_point }`. If
+  the record has private fields, its line also needs `may read, build`.
+
+## Reading and writing
+| Call | What it does |
+|-|-|
+| `read_table<R>(text)` | It reads every line into a List, and fails at the first that won't read. |
+| `read_line<R>(line)` | It reads one line, with or without its line end. |
+| `write_table(records)` | It returns a line for each record, each with a newline. |
+| `write_line(record)` | It returns a line's bytes, with no newline, and can't fail. |
+
+Reading takes text or bytes, and fails with a `ReadError`, which has the `line_number`, the `line`,
+the `field` and the `problem`. This program reads one line and writes it again. Then it tries a line whose
+id is outside the field's range.
 
 ```stet
 import linux/mountinfo
@@ -24,47 +116,15 @@ fn main() {
 }
 ```
 
-| Call | What it does |
-|-|-|
-| `read_line<R>(line)` | Reads one line, with or without its line end. |
-| `read_table<R>(text)` | Reads every line into a List, and fails at the first that won't read. |
-| `write_line(record)` | Returns a line's bytes, with no newline. It can't fail. |
-| `write_table(records)` | Returns a line for each record, each with a newline. |
-
-Reading takes text or bytes, and fails with a `ReadError`, which has the `line_number`, the `line`,
-the `field` and the `problem`. The package opens no files. demo/main.stet is a program that reads the
-real table and lists shared and stale mounts.
-
+## Line ends
 One carriage return at the end of a line, before its newline if it has one, is part of the line's end. So
 a table that's captured through a terminal reads as the original does. That goes for a single line, a table,
-and the line that an error holds. Any other carriage return is data. Writing gives each one in an option as
-`\015`, in both columns.
-
-## Fields
-Name each field after its column, in any order. A wrong name or type stops your build.
-
-| Column | Type | Written as, if you have no field for it |
-|-|-|-|
-| `mount_id`, `parent_id`, `major`, `minor` | `Int`, `u8` to `u64`, or `i8` to `i32` | `0` |
-| `root`, `mount_point`, `fs_type`, `source` | `Text` or `List<u8>` | `none` |
-| `options`, `super_options` | `List<Text>` or `List<List<u8>>` | `none` |
-| `shared`, `master`, `propagate_from` | An optional integer, such as `Int?` | Left out |
-| `unbindable` | `Bool` | Left out |
-
-- An integer, a text or a list may have a `where`, and so may the record. A line that breaks one is refused.
-- A path needn't be UTF-8, and a `Text` field refuses one that isn't. If others can make mounts, use
-  `List<u8>`, so that one odd name can't stop you from reading the table.
-- A path that's read may hold newlines or terminal escapes, so print other people's paths with
-  `Console.line`, as the demo does.
-- An option needn't be UTF-8 either, since it can hold a folder's name. `List<Text>` refuses one that
-  isn't, and `List<List<u8>>` takes any bytes. Both are split, unescaped and written in the same way.
-- Options can't be read as one value, where a comma inside an option would look like one between two.
-  If you want one text to show, join the list.
-- To give a field a name of its own, write `Mount is mountinfo.Record { target as :mount_point }`. If
-  the record has private fields, its line also needs `may read, build`.
+and the line that an error holds. Any other carriage return is data, and doesn't begin a new line. Writing
+gives each one in an option as `\015`, in both columns.
 
 ## Memory policies
-tmpfs prints a policy's nodes with bare commas. `rw,mpol=bind:0,2-3,noswap` is read as three options,
+Commas separate options, but tmpfs also prints them between the nodes of a memory policy. It leaves them
+bare, which means that it doesn't escape them. So `rw,mpol=bind:0,2-3,noswap` is read as three options,
 `rw`, `mpol=bind:0,2-3` and `noswap`, and is written as it was. That goes for both columns of options, as
 text or bytes, whatever the filesystem type.
 
@@ -121,13 +181,21 @@ fn main() -> u8 {
 }
 ```
 
+To build it, replace the `limits` block in package.stet with this one.
+
+```limits
+limits src/main.stet
+  may read /proc/self/mountinfo
+  may run umount --no-canonicalize -- *
+```
+
 | Call | What it does |
 |-|-|
-| `make_tree(records)` | Makes a `Tree` of a List. Your build stops unless the record has `mount_id`, `parent_id` and `mount_point`, under any names. |
-| `tree.holder(path)` | Returns the record that holds the path, or none. |
-| `tree.hidden()` | Returns the records that don't hold their own mount point, in list order. |
-| `tree.unmount_plan(folder)` | Returns a `Plan`, with the `steps` in order, and the records that are `left` in list order. |
-| `tree.at_risk(folder)` | Returns the records that the folder's plan puts at risk, each once, in list order. Your build stops unless the record also has `root`, `shared`, `master` and `propagate_from`, under any names. |
+| `make_tree(records)` | It makes a `Tree` of a List. Your build stops unless the record has `mount_id`, `parent_id` and `mount_point`, under any names. |
+| `tree.holder(path)` | It returns the record that holds the path, or none. |
+| `tree.hidden()` | It returns the records that don't hold their own mount point, in list order. |
+| `tree.unmount_plan(folder)` | It returns a `Plan`, with the `steps` in order, and the records that are `left` in list order. |
+| `tree.at_risk(folder)` | It returns the records that the folder's plan puts at risk, each once, in list order. Your build stops unless the record also has `root`, `shared`, `master` and `propagate_from`, under any names. |
 
 **Paths** are text or bytes. They're compared by whole names, byte for byte, and repeated or trailing
 slashes don't count. Escapes aren't undone again. Asking about a path that doesn't begin with `/`, or
@@ -198,6 +266,9 @@ go through the whole list on each call.
 - In a chroot whose only top was mounted over `/` afterward, that mount is taken for the process's root.
 
 ## What's proved
+Each rule is proved for some of the sample records in proved.stet, and not for every record that you could
+declare. Between them, the samples have every column and every type that's listed under Fields.
+
 **Writing**
 - A record that's written reads back as the same record, whatever bytes it holds. So does a table of them.
 - A written root, mount point, filesystem type or source has its spaces, tabs, newlines and backslashes
@@ -239,8 +310,6 @@ go through the whole list on each call.
 - No text, record, list or path can make a call panic or loop forever, short of running out of memory.
   But your own `where` rules run on every read, and if one of them panics, that isn't caught.
 
-Each rule is proved for some of the sample records in proved.stet, and not for every record that you could
-declare. Between them, the samples have every column and every type that's listed under Fields.
 To have the round trip proved for your own record, state it in your program:
 
 ```stet
@@ -249,23 +318,25 @@ pub proof fn reads_back(mount: Mount) {
 }
 ```
 
-These are only tested:
-- The words that an error prints, the text of a broken rule, and the field that's named when a
-  record's own `where` limits just one.
-- That an SELinux label is kept as one option, and not split at its commas.
-- That a policy's nodes are written with bare commas, and other commas as escapes. The tests compare that
-  with a slow model.
-- That an option's carriage return is spelled `\015`. That it reads back is proved.
-- That the kernel prints its lines and policies as this package expects. The tests use samples, and a
-  printer that imitates the kernel's.
-- What's written for a column that the record lacks.
-- How fast a long policy is read and written. The tests use a million nodes.
-- How fast a tree is. The tests use 100,000 mounts, stacked and side by side, and paths and roots of a
+## What's only tested
+- The words that an error prints are only tested. So are the text of a broken rule, and the field that's
+  named when a record's own `where` limits just one.
+- An SELinux label is kept as one option, and not split at its commas.
+- A policy's nodes are written with bare commas, and other commas as escapes. The tests compare that with
+  a slow model.
+- An option's carriage return is spelled `\015`. That it reads back is proved.
+- The kernel prints its lines and policies as this package expects. The tests use samples, and a printer
+  that imitates the kernel's.
+- A column that the record lacks is written as the table under Fields says.
+- A long policy is read and written quickly. The tests use a million nodes.
+- A tree answers quickly. The tests use 100,000 mounts, stacked and side by side, and paths and roots of a
   million names.
-- That the cleanup removes no mount outside its folder. The tests use a fake kernel that propagates
-  unmounts to peers and slaves, with one namespace and no longer chains of masters.
-- Which records stop a build, and the examples on this page. The scripts in test/ try those in a new
-  project, the cleanup with a stand-in for `umount`.
+- The cleanup removes no mount outside its folder. The tests use a fake kernel that propagates unmounts to
+  peers and slaves, with one namespace and no longer chains of masters.
+- A record that can't work stops the build, and the examples on this page work as shown. The scripts in
+  test/ try those in a new project, the cleanup with a stand-in for `umount`.
 
 That the walk and the fake's propagation are the kernel's own is neither proved nor tested, since the tests
 make no real mounts.
+
+To check all of this yourself, run `stet prove --thorough` and then `stet test --thorough --scripts`.

@@ -3,14 +3,17 @@
 # outside its folder.
 . tests/caller/setup.sh
 
+# As it's shown, it's only built, since it would really unmount.
+follow_readme Trees
+stet build src/main.stet -o as_shown
+
 # The cleanup gets a sample table, and a umount that only writes down its last argument.
-from_readme Trees stet | sed 's|/proc/self/mountinfo|table|; s|"umount |"./umount |' > src/main.stet
+sed -i 's|/proc/self/mountinfo|table|; s|umount --|./umount --|' src/main.stet package.stet
 grep -qF '"./umount ' src/main.stet
 printf '%s - tmpfs tmpfs rw\n' '1 0 0:1 / / rw' '2 1 0:1 / /mnt/scratch/old rw' \
   '3 1 0:1 / /mnt/scratch rw' '4 3 0:1 / /mnt/scratch/caf\351\0402 rw' > table
 printf '#!/bin/sh\necho "$3" >> unmounted\ntest ! -e busy\n' > umount
 chmod +x umount
-sed -i 's|may run nothing|may read table\n  may run ./umount --no-canonicalize -- *|' package.stet
 stet build --dev src/main.stet -o cleanup
 ./cleanup
 printf '/mnt/scratch/caf\351 2\n/mnt/scratch\n/mnt/scratch/old\n' | cmp - unmounted

@@ -1,8 +1,20 @@
 #!/bin/sh
-# README.md's example has to print just what its comments say, and its claim has to be proved.
+# README.md's examples have to print just what it says, and its claim has to be proved.
 . tests/caller/setup.sh
 
-from_readme mountinfo stet > src/main.stet
+first='Read the mount table'
+follow_readme "$first"
+stet run > printed
+test -s printed
+
+sed -i 's|/proc/self/mountinfo|table|' src/main.stet package.stet
+from_readme "$first" mountinfo > table
+from_readme "$first" output > expected
+test -s expected
+stet run > printed
+diff expected printed
+
+from_readme 'Reading and writing' stet > src/main.stet
 sed -n 's|.*  // ||p' src/main.stet > expected
 test -s expected
 stet run src/main.stet > printed

@@ -15,3 +15,10 @@ from_readme() {
     /^```/ { is_inside = ($0 == fence); next }
     is_under && is_inside' "$package/README.md"
 }
+
+# Takes the program and the `limits` block that README.md has under the heading $1.
+follow_readme() {
+  from_readme "$1" stet > src/main.stet
+  sed -i '/^limits /,/^$/d' package.stet
+  from_readme "$1" limits >> package.stet
+}
