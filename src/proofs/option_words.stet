@@ -34,6 +34,7 @@ spec fn spells_option(word: [u8], option: [u8], previous: [u8]) -> Bool {
 proof fn option_is_spelled(option: [u8], previous: [u8]) {
   claim spells_option(word_of_option(option, previous), option, previous)
 
+  // There's a lemma for each way that `word_of_option` spells an option.
   if is_policy(option) {
     policy_is_spelled(option, previous)
   } else if is_node(option) and is_policy(previous) {
@@ -53,6 +54,8 @@ proof fn policy_is_spelled(option: [u8], previous: [u8]) {
 
   nodes = option[colon + 1..]
   octal.escaping_joins("mpol=", option[5..colon], reserved_in_option)
+
+  // Escaping leaves `mpol=` as it is, so the word still begins as a policy does.
   octal.plain_is_escaped("mpol=", reserved_in_option)
   prove option[..colon] == "mpol=" + option[5..colon]
   octal.keeps_byte(option[..colon], reserved_in_option, ':')
@@ -77,7 +80,6 @@ proof fn other_is_spelled(option: [u8], previous: [u8]) {
 
   claim spells_option(word, option, previous)
 
-  prove word.parts(',') == [word]
   if is_node(word) { octal.plain_is_unescaped(word) }
   if is_policy(word) {
     escaping_makes_no_policy(option, if option == "-" { "-" } else { reserved_in_option })

@@ -66,7 +66,6 @@ fn find_parents(entries: [Entry]) -> List<Int?> fails Flaw {
 
   var positions = Map<List<u8>, Int>()
   for at, entry in entries {
-    invariant every id, found in positions { 0 <= found < at and entries[found].id == id }
     invariant every earlier in 0..at { positions.get(entries[earlier].id) == earlier }
 
     if positions.has(entry.id) { fail Flaw { at, problem: :repeated_id } }
@@ -119,8 +118,6 @@ fn check_nesting(entries: [Entry], mounts: [Mount]) fails Flaw {
   }
 
   for at, mount in mounts {
-    invariant every earlier in 0..at { not has_problem(entries, earlier, :outside_parent) }
-
     if mount.parent is some(parent) and not mount.point.is_within(mounts[parent].point) {
       fail Flaw { at, problem: :outside_parent }
     }

@@ -57,9 +57,7 @@ fn from_names(names: [[u8]]) -> Path {
   claim result.names == names
 
   var key = List<u8>()
-  for at, name in names {
-    invariant key == key_of(names[..at])
-
+  for name in names {
     key.extend(name)
     key.push('/')
   }
